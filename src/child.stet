@@ -1,6 +1,17 @@
-// One child on the team.
+// One child on the team: how long they've played, how tired they are and how good they've become.
 
-pub type Rating = Int where 0 <= it <= 90
+const max_rating = 90
+pub const exhausted = 1000
+
+const tiring_per_second = 7
+const recovery_per_second = 7
+
+// After this much ice time, a child has closed half of the gap between their talent and the best
+// rating. So the children who start furthest behind gain the most from a minute.
+const seconds_to_halve_gap = 4000
+
+pub type Rating = Int where 0 <= it <= max_rating
+pub type Tiredness = Int where 0 <= it <= exhausted
 
 // `attack` makes goals, and `defence` prevents them.
 pub data Skills { attack: Rating, defence: Rating }
@@ -9,6 +20,63 @@ pub type Child {
   pub readonly name: Text,
   // What the child could do before the first game.
   pub readonly talent: Skills,
+  pub readonly tiredness: Tiredness = 0,
+  pub readonly seconds_today: Size = 0,
+  // This includes today's.
+  pub readonly seconds_this_season: Size = 0,
 }
+  // Skills follow from talent and ice time, so nothing but ice time can change them.
+  claim every method { @talent == old @talent }
 
 pub fn Child.new(name: Str, talent: Skills) -> Child { Child { name, talent } }
+
+// Plays for one second.
+pub fn Child.skate(edit self) {
+  @seconds_today += 1
+  @seconds_this_season += 1
+  @tiredness = min(@tiredness + tiring_per_second, exhausted)
+}
+
+pub fn Child.rest(edit self, seconds: Size) {
+  claim @tiredness <= old @tiredness
+  claim if seconds > 0 and old @tiredness > 0 { @tiredness < old @tiredness }
+  claim @skills() == (old self).skills()
+
+  @tiredness = max(@tiredness - seconds * recovery_per_second, 0)
+}
+
+// A week has gone by since the last game.
+pub fn Child.start_game(edit self) {
+  @tiredness = 0
+  @seconds_today = 0
+}
+
+// What the child can do when fresh.
+pub fn Child.skills(self) -> Skills {
+  Skills {
+    attack: grown(@talent.attack, @seconds_this_season),
+    defence: grown(@talent.defence, @seconds_this_season),
+  }
+}
+
+// What the child can do right now. An exhausted child has half of their skills.
+pub fn Child.form(self) -> Skills {
+  skills = @skills()
+  energy = 2 * exhausted - @tiredness
+  Skills {
+    attack: skills.attack * energy / (2 * exhausted),
+    defence: skills.defence * energy / (2 * exhausted),
+  }
+}
+
+fn grown(talent: Rating, seconds: Size) -> Rating {
+  claim if seconds == 0 { result == talent }
+
+  talent + (max_rating - talent) * seconds / (seconds + seconds_to_halve_gap)
+}
+
+pub proof fn playing_never_makes_a_child_worse(earlier: Child, later: Child) {
+  require earlier.talent == later.talent, earlier.seconds_this_season <= later.seconds_this_season
+  claim earlier.skills().attack <= later.skills().attack
+  claim earlier.skills().defence <= later.skills().defence
+}

@@ -1,0 +1,32 @@
+fn after_skating(rating: Rating, seconds: Size) -> Child {
+  var child = Child.new("Pip", Skills { attack: rating, defence: rating })
+  for _ in 0..seconds { child.skate() }
+  child
+}
+
+test "a minute on the bench undoes a minute on the ice" {
+  var child = after_skating(10, 60)
+  expect child.tiredness == 420
+  child.rest(30)
+  expect child.tiredness == 210
+  child.rest(31)
+  expect child.tiredness == 0 and child.seconds_this_season == 60
+}
+
+test "an exhausted child has half of their skills" {
+  child = after_skating(90, 200)
+  expect child.tiredness == exhausted
+  expect child.form() == Skills { attack: 45, defence: 45 }
+}
+
+test "a beginner gains more from the same minutes than a star does" {
+  expect after_skating(10, 2000).skills().attack == 36
+  expect after_skating(80, 2000).skills().attack == 83
+}
+
+test "a new game keeps the season's seconds and what was learned" {
+  var child = after_skating(10, 2000)
+  child.start_game()
+  expect child.seconds_today == 0 and child.seconds_this_season == 2000
+  expect child.form() == Skills { attack: 36, defence: 36 }
+}

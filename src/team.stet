@@ -1,0 +1,75 @@
+// The team's books: who has been on the ice, and for how long.
+import ./child { Child }
+import ./roster { ChildId, team_size }
+
+pub const line_size = 5
+
+// Five different children, who go on together.
+pub type Line = List<ChildId>
+  where it.size == line_size and every i in 0..it.size {
+    every j in 0..i { it[i] != it[j] }
+  }
+
+pub type Team {
+  pub readonly children: [Child; team_size],
+  // These are seconds of play. The game clock is read from the first.
+  pub readonly seconds_today: Size = 0,
+  pub readonly seconds_this_season: Size = 0,
+}
+  // The skaters' recorded seconds always total five times the seconds played.
+  claim @children.sum(each => each.seconds_today) == 5 * @seconds_today
+  claim @children.sum(each => each.seconds_this_season) == 5 * @seconds_this_season
+
+pub fn Team.new() -> Team { Team { children: roster.children() } }
+
+// Plays one second with `line` on the ice, and everyone else on the bench.
+pub fn Team.play_second(edit self, line: Line) {
+  claim @seconds_today == old @seconds_today + 1
+  claim @seconds_this_season == old @seconds_this_season + 1
+  claim every id in 0..team_size {
+    if line.has(id) {
+      has_played_a_second(old @children[id], @children[id])
+    } else {
+      has_rested(old @children[id], @children[id])
+    }
+  }
+
+  for id in 0..team_size {
+    if not line.has(id) { @children[id].rest(1) }
+  }
+
+  for id in line { @children[id].skate() }
+
+  @seconds_today += 1
+  @seconds_this_season += 1
+}
+
+// Rests everyone while the clock is stopped.
+pub fn Team.take_break(edit self, seconds: Size) {
+  claim every id in 0..team_size { has_rested(old @children[id], @children[id]) }
+
+  for edit each in @children { each.rest(seconds) }
+}
+
+pub fn Team.start_game(edit self) {
+  claim every id in 0..team_size {
+    @children[id].tiredness == 0 and @children[id].skills() == (old @children[id]).skills()
+  }
+
+  for edit each in @children { each.start_game() }
+  @seconds_today = 0
+}
+
+spec fn has_played_a_second(was: Child, now: Child) -> Bool {
+  now.seconds_today == was.seconds_today + 1
+    and now.seconds_this_season == was.seconds_this_season + 1
+    and now.talent == was.talent
+}
+
+// The child is no more tired, has been credited with no ice time, and so has learned nothing.
+spec fn has_rested(was: Child, now: Child) -> Bool {
+  now.tiredness <= was.tiredness
+    and now.seconds_today == was.seconds_today
+    and now.seconds_this_season == was.seconds_this_season
+    and now.talent == was.talent
+}

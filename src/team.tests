@@ -1,0 +1,35 @@
+fn play(edit team: Team, line: Line, seconds: Size) {
+  for _ in 0..seconds { team.play_second(line) }
+}
+
+test "a line is five different children" {
+  expect Line.of([0, 1, 2, 3, 10]) is not none
+  expect Line.of([0, 1, 2, 3]) is none
+  expect Line.of([0, 1, 2, 3, 0]) is none
+}
+
+test "the five on the ice get the seconds and tire, while the rest recover" {
+  var team = Team.new()
+  play(edit team, [0, 1, 2, 3, 4], 40)
+  play(edit team, [4, 5, 6, 7, 8], 10)
+  expect team.seconds_today == 50
+  expect team.children.map(each => each.seconds_today) == [40, 40, 40, 40, 50, 10, 10, 10, 10, 0, 0]
+  expect team.children.map(each => each.tiredness)
+    == [210, 210, 210, 210, 350, 70, 70, 70, 70, 0, 0]
+}
+
+test "a break rests everyone and takes no time off the clock" {
+  var team = Team.new()
+  play(edit team, [0, 1, 2, 3, 4], 40)
+  team.take_break(30)
+  expect team.children[0].tiredness == 70 and team.seconds_today == 40
+}
+
+test "a new game starts today's count again, and the season's carries on" {
+  var team = Team.new()
+  play(edit team, [0, 1, 2, 3, 4], 40)
+  team.start_game()
+  play(edit team, [0, 1, 2, 3, 4], 5)
+  expect team.seconds_today == 5 and team.seconds_this_season == 45
+  expect team.children[0].seconds_today == 5 and team.children[0].seconds_this_season == 45
+}
