@@ -21,6 +21,8 @@ table Player | first_name: Str | attack: child.Rating | defence: child.Rating {
   pip        | "Pip"           | 10                   | 10
 }
 
+pub fn ids() -> List<ChildId> { List.filled_by(team_size, id => ChildId(id)) }
+
 pub fn children() -> [Child; team_size] {
   arrays.map(Player.all, player => {
     Child.new(player.first_name, Skills { attack: player.attack, defence: player.defence })

@@ -1,0 +1,36 @@
+// Who is friends with whom. Friends play better when they're on the ice together.
+import random { Rng }
+import ./roster { ChildId, team_size }
+
+pub const max_friends = 2
+
+pub type Friendships { pairs: List<(ChildId, ChildId)> = [] }
+
+// Pairs the children off at random, which leaves one who doesn't know anybody yet.
+pub fn Friendships.new(edit rng: Rng) -> Friendships {
+  var ids = roster.ids()
+  rng.shuffle(edit ids)
+  var friendships = Friendships {}
+  for i in 0..team_size / 2 { _ = friendships.befriend(ids[2 * i], ids[2 * i + 1]) }
+  friendships
+}
+
+// Returns whether that made a new friendship.
+pub fn Friendships.befriend(edit self, a: ChildId, b: ChildId) -> Bool {
+  if a == b or @of(a).has(b) { return false }
+  if @of(a).size >= max_friends or @of(b).size >= max_friends { return false }
+  @pairs.push((a, b))
+  true
+}
+
+pub fn Friendships.of(self, id: ChildId) -> List<ChildId> {
+  @pairs.filter(pair => pair.0 == id or pair.1 == id).map(((a, b)) => if a == id { b } else { a })
+}
+
+pub fn Friendships.among(self, id: ChildId, group: [ChildId]) -> List<ChildId> {
+  @of(id).filter(friend => group.has(friend))
+}
+
+pub fn Friendships.count_pairs_in(self, group: [ChildId]) -> Size {
+  @pairs.count(((a, b)) => group.has(a) and group.has(b))
+}
