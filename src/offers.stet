@@ -1,0 +1,105 @@
+// The three groups that the coach chooses from at a whistle.
+import random { Rng }
+import ./child { Child }
+import ./friends { Friendships }
+import ./roster { ChildId, team_size }
+import ./team { Line, Team, line_size }
+
+// The idea behind a group.
+pub table Plan | title: Str {
+  owed         | "Owed a turn"
+  attack       | "Go for a goal"
+  defend       | "Hold the lead"
+  pals         | "Pals"
+}
+
+pub data Offer { plan: Plan, line: Line }
+
+pub fn make(
+  team: Team,
+  friendships: Friendships,
+  available: [ChildId],
+  is_leading: Bool,
+  edit rng: Rng,
+) -> [Offer; 3] {
+  claim are_fair(result, team, available)
+
+  var most_owed: List<ChildId> = []
+  most_owed.push_unique(least(available, id => team.children[id].seconds_this_season))
+  most_owed.push_unique(least(available, id => team.children[id].seconds_today))
+
+  bench = Bench { team, friendships, available }
+  first = bench.fill(:owed, most_owed, [], edit rng)
+  second = bench.fill(if is_leading { :defend } else { :attack }, [], [first.line], edit rng)
+  third = bench.fill(:pals, [], [first.line, second.line], edit rng)
+  [first, second, third]
+}
+
+// What every whistle's offers promise. If several children tie for the least, one of them will do.
+pub spec fn are_fair(offers: [Offer; 3], team: Team, available: [ChildId]) -> Bool {
+  (any id in offers[0].line {
+    every other in available {
+      team.children[id].seconds_this_season <= team.children[other].seconds_this_season
+    }
+  })
+    and (any id in offers[0].line {
+      every other in available {
+        team.children[id].seconds_today <= team.children[other].seconds_today
+      }
+    })
+    and (every offer in offers {
+      every id in offer.line { available.has(id) }
+    })
+    and differ(offers[0].line, offers[1].line)
+    and differ(offers[0].line, offers[2].line)
+    and differ(offers[1].line, offers[2].line)
+}
+
+spec fn differ(a: [ChildId], b: [ChildId]) -> Bool {
+  any id in a { not b.has(id) }
+}
+
+fn least(available: [ChildId], seconds: fn(ChildId) -> Int) -> ChildId {
+  available.min_by(seconds) else panic("at least eight children can always go on")
+}
+
+type Bench { team: read Team, friendships: read Friendships, available: [ChildId] }
+
+// Adds the children who best suit the plan to `chosen`, one at a time, until there are five. It
+// passes over a child who would complete one of the lines that are `taken`.
+fn Bench.fill(self, plan: Plan, chosen: [ChildId], taken: [Line], edit rng: Rng) -> Offer {
+  require chosen.size < line_size
+  claim every id in chosen { result.line.has(id) }
+  claim every id in result.line { chosen.has(id) or @available.has(id) }
+  claim every other in taken { differ(other, result.line) }
+
+  // Without these, the same few groups would come up all season.
+  hunches = List.filled_by(team_size, _ => rng.below(100))
+
+  var line = copy chosen
+  while line.size < line_size {
+    best = @available
+      .filter(id => not line.has(id) and not taken.any(other => completes(id, line, other)))
+      .max_by(
+        id => hunches[id] + appeal(plan, @team.children[id], @friendships.among(id, line).size)
+      )
+    line.push(best else panic("eight children can always make three different lines"))
+  }
+
+  Offer { plan, line: Line(line) }
+}
+
+fn completes(id: ChildId, group: [ChildId], line: Line) -> Bool {
+  line.all(member => member == id or group.has(member))
+}
+
+// How well a child suits a plan, on a scale where a hunch is worth up to 100.
+fn appeal(plan: Plan, child: Child, friends_in_line: Size) -> Int {
+  form = child.form()
+  match plan {
+    :owed => -2 * (child.seconds_this_season + child.seconds_today) - child.tiredness / 2
+    :attack => 8 * form.attack + 3 * form.defence + 60 * friends_in_line
+    :defend => 3 * form.attack + 8 * form.defence + 60 * friends_in_line
+    :pals => 300 * friends_in_line - child.tiredness / 4 - child.seconds_today / 4
+  }
+}

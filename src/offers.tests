@@ -1,0 +1,55 @@
+fn play(edit team: Team, line: Line, seconds: Size) {
+  for _ in 0..seconds { team.play_second(line) }
+}
+
+fn offers_for(team: Team, available: [ChildId], is_leading: Bool, seed: Int) -> [Offer; 3] {
+  var rng = random.new(seed)
+  friendships = Friendships.new(edit rng)
+  make(team, friendships, available, is_leading, edit rng)
+}
+
+test "the child with the least ice time is offered, even straight off the ice" (seed: Int) {
+  var team = Team.new()
+  play(edit team, [0, 1, 2, 3, 4], 200)
+  play(edit team, [5, 6, 7, 8, 9], 200)
+  team.take_break(200)
+  play(edit team, [6, 7, 8, 9, 10], 190)
+  expect team.children[10].tiredness == 1000
+  expect offers_for(team, roster.ids(), false, seed)[0].line.has(10)
+}
+
+test "one group has both the least for the season and the least today" (seed: Int) {
+  var team = Team.new()
+  play(edit team, [0, 1, 2, 3, 4], 900)
+  play(edit team, [5, 6, 7, 8, 9], 100)
+  team.start_game()
+  play(edit team, [1, 2, 3, 4, 10], 10)
+  play(edit team, [5, 6, 7, 8, 9], 10)
+  line = offers_for(team, roster.ids(), false, seed)[0].line
+  expect line.has(10) and line.has(0)
+}
+
+test "with three away, the other eight still make three different groups" (
+  seed: Int,
+  is_leading: Bool,
+) {
+  var rng = random.new(seed)
+  available = rng.sample(roster.ids(), 8)
+  lines = offers_for(Team.new(), available, is_leading, seed).map(offer => offer.line.sorted())
+  expect Set.of(lines).size == 3
+  expect lines.all(line => line.all(id => available.has(id)))
+}
+
+test "the strong group attacks until the team is ahead, and then defends" (seed: Int) {
+  chasing = offers_for(Team.new(), roster.ids(), false, seed)[1]
+  leading = offers_for(Team.new(), roster.ids(), true, seed)[1]
+  expect chasing.plan is :attack and chasing.line.has(0) and chasing.line.has(1)
+  expect leading.plan is :defend and leading.line.has(0) and leading.line.has(2)
+}
+
+test "the pals include a pair of friends" (seed: Int) {
+  var rng = random.new(seed)
+  friendships = Friendships.new(edit rng)
+  pals = make(Team.new(), friendships, roster.ids(), false, edit rng)[2]
+  expect friendships.count_pairs_in(pals.line) >= 1
+}
