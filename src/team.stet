@@ -60,14 +60,14 @@ pub fn Team.start_game(edit self) {
   @seconds_today = 0
 }
 
-spec fn has_played_a_second(was: Child, now: Child) -> Bool {
+pub spec fn has_played_a_second(was: Child, now: Child) -> Bool {
   now.seconds_today == was.seconds_today + 1
     and now.seconds_this_season == was.seconds_this_season + 1
     and now.talent == was.talent
 }
 
 // The child is no more tired, has been credited with no ice time, and so has learned nothing.
-spec fn has_rested(was: Child, now: Child) -> Bool {
+pub spec fn has_rested(was: Child, now: Child) -> Bool {
   now.tiredness <= was.tiredness
     and now.seconds_today == was.seconds_today
     and now.seconds_this_season == was.seconds_this_season

@@ -1,0 +1,166 @@
+// One game, from the opening faceoff to the final buzzer.
+import random { Rng }
+import ./friends { Friendships }
+import ./mishaps { Absences, Mishap }
+import ./offers { Offer }
+import ./play { Call, Puck }
+import ./rivals { Rival, Unit }
+import ./roster { ChildId, team_size }
+import ./strength { Strength }
+import ./team { Line, Team, has_played_a_second, has_rested }
+
+pub const period_seconds = 300
+pub const game_seconds = 3 * period_seconds
+const intermission_seconds = 40
+
+// The position of one of the three offers.
+pub type Choice = Int where 0 <= it < 3
+
+pub type Phase = choosing([Offer; 3]) | playing(Line) | over
+
+pub type Event =
+  | goal_for(ChildId, ChildId?)  // The scorer, and who passed.
+  | goal_against
+  | shot_for(ChildId)
+  | shot_against
+  | frozen
+  | whistle(Call)
+  | buzzer(Int)  // The period that has ended.
+  | new_friends(ChildId, ChildId)
+  | mishap(ChildId, Mishap)
+
+pub type Game {
+  pub readonly rival: Rival,
+  pub readonly team: Team,
+  pub readonly friendships: Friendships,
+  pub readonly absences: Absences,
+  pub readonly phase: Phase,
+  // The opponents who are on the ice, or coming out.
+  pub readonly unit: Unit,
+  pub readonly puck: Puck,
+  pub readonly goals_for: Size = 0,
+  pub readonly goals_against: Size = 0,
+  // These two are about the shift that's being played, or that has just ended.
+  pub readonly shift_seconds: Size = 0,
+  pub readonly events: List<Event> = [],
+  rng: Rng,
+}
+  claim if @phase is :choosing(three) { offers.are_fair(three, @team, @absences.available()) }
+  claim @team.seconds_today <= game_seconds
+  claim (@phase is :over) == (@team.seconds_today == game_seconds)
+
+pub fn Game.new(
+  rival: Rival,
+  take team: Team,
+  take friendships: Friendships,
+  take rng: Rng,
+) -> Game {
+  claim result.phase is :choosing(_)
+  claim every id in 0..team_size {
+    result.team.children[id].skills() == (old team).children[id].skills()
+  }
+
+  team.start_game()
+  absences = Absences.new()
+  phase = Phase.choosing(offers.make(team, friendships, absences.available(), false, edit rng))
+  unit = rivals.next_unit(none, edit rng)
+  puck = play.face_off(edit rng)
+  Game { rival, team, friendships, absences, phase, unit, puck, rng }
+}
+
+// Sends one of the offered groups out.
+pub fn Game.pick(edit self, choice: Choice) {
+  require @phase is :choosing(_)
+  claim old @phase is :choosing(three) and @phase == :playing(three[choice].line)
+  claim @team == old @team
+
+  :choosing(three) = @phase else panic("it isn't a whistle")
+  @phase = :playing(copy three[choice].line)
+  @puck = play.face_off(edit @rng)
+  @shift_seconds = 0
+  @events.clear()
+}
+
+pub fn Game.play_second(edit self) {
+  require @phase is :playing(_)
+
+  // The five who were picked get the second, and nobody else does.
+  claim old @phase is :playing(picked) and every id in 0..team_size {
+    if picked.has(id) {
+      has_played_a_second(old @team.children[id], @team.children[id])
+    } else {
+      has_rested(old @team.children[id], @team.children[id])
+    }
+  }
+
+  claim @team.seconds_today == old @team.seconds_today + 1
+
+  // They stay on until there's a whistle.
+  claim if @phase is :playing(_) { @phase == old @phase }
+
+  :playing(line) = copy @phase else panic("play has stopped")
+  @shift_seconds += 1
+  has_stopped = @move_puck(line)
+
+  @team.play_second(line)
+  is_buzzer = @team.seconds_today % period_seconds == 0
+  if is_buzzer { @events.push(:buzzer(@team.seconds_today / period_seconds)) }
+
+  if @team.seconds_today == game_seconds {
+    @phase = :over
+  } else if is_buzzer or has_stopped {
+    if is_buzzer { @team.take_break(intermission_seconds) }
+    @change_lines()
+  }
+}
+
+pub fn Game.finish_shift(edit self) {
+  while @phase is :playing(_) { @play_second() }
+}
+
+pub fn Game.strength_of(self, line: Line) -> Strength { strength.of(line, @team, @friendships) }
+
+pub fn Game.opposition(self) -> Strength { @rival.strength_of(@unit) }
+
+// Returns whether play has stopped.
+fn Game.move_puck(edit self, line: Line) -> Bool {
+  before = copy @puck
+  outcome = @puck.advance(@strength_of(line), @opposition(), @shift_seconds, edit @rng)
+  carrier = line[before.carrier]
+  match outcome {
+    :play_on => {}
+    :whistle(call) => @events.push(:whistle(call))
+    :rebound | :frozen => {
+      @events.push(if before.side is :us { :shot_for(carrier) } else { :shot_against })
+      if outcome is :frozen { @events.push(:frozen) }
+    }
+    :goal if before.side is :us => @celebrate(carrier, before.passer.map(slot => line[slot]))
+    :goal => {
+      @goals_against += 1
+      @events.push(:goal_against)
+    }
+  }
+
+  outcome is not :play_on | :rebound
+}
+
+// Setting up a goal is how children become friends.
+fn Game.celebrate(edit self, scorer: ChildId, passer: ChildId?) {
+  @goals_for += 1
+  @events.push(:goal_for(scorer, passer))
+  if passer is some(helper) and @friendships.befriend(scorer, helper) {
+    @events.push(:new_friends(scorer, helper))
+  }
+}
+
+fn Game.change_lines(edit self) {
+  require @phase is :playing(_)
+
+  if @absences.pass_whistle(edit @rng) is some(absence) {
+    @events.push(:mishap(absence.id, absence.mishap))
+  }
+
+  @unit = rivals.next_unit(@unit, edit @rng)
+  is_leading = @goals_for > @goals_against
+  @phase = :choosing(offers.make(@team, @friendships, @absences.available(), is_leading, edit @rng))
+}

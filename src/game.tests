@@ -1,0 +1,77 @@
+fn new_game(seed: Int) -> Game {
+  var rng = random.new(seed)
+  friendships = Friendships.new(edit rng)
+  Game.new(:lakers, Team.new(), friendships, rng)
+}
+
+// Plays to the end with random picks, and calls `check` with the game before and after each shift.
+fn play_out(seed: Int, check: fn(Game, Line, Game)) -> Game {
+  var game = new_game(seed), coach = random.stream(seed, 1)
+  while copy game.phase is :choosing(three) {
+    before = copy game
+    choice = coach.below(3)
+    game.pick(choice)
+    game.finish_shift()
+    check(before, three[choice].line, game)
+  }
+
+  game
+}
+
+test "a game is fifteen minutes, with a whistle at the end of each period" (seed: Int) {
+  var stops: List<Int> = []
+  game = play_out(seed, (_, _, after) => stops.push(after.team.seconds_today))
+  expect game.phase is :over and stops.last() == 900
+  expect stops.has(300) and stops.has(600)
+  expect game.team.children.sum(each => each.seconds_today) == 4500
+}
+
+test "the five who were picked get the whole shift, and the others only rest" (seed: Int) {
+  _ = play_out(seed, (before, line, after) => {
+    seconds = after.team.seconds_today - before.team.seconds_today
+    expect seconds == after.shift_seconds and seconds > 0
+    for id, now in after.team.children {
+      was = before.team.children[id]
+      expect now.seconds_today == was.seconds_today + if line.has(id) { seconds } else { 0 }
+      if not line.has(id) {
+        expect now.tiredness <= was.tiredness and now.skills() == was.skills()
+      }
+    }
+  })
+}
+
+test "the score is the goals that were announced, and a goal stops play" (seed: Int) {
+  _ = play_out(seed, (before, line, after) => {
+    ours = after.events.count(event => event is :goal_for(scorer, _) and line.has(scorer))
+    theirs = after.events.count(event => event is :goal_against)
+    expect after.goals_for == before.goals_for + ours
+    expect after.goals_against == before.goals_against + theirs
+    expect ours + theirs <= 1
+  })
+}
+
+test "a child who has just had a mishap isn't offered" (seed: Int) {
+  _ = play_out(seed, (_, _, after) => {
+    for event in after.events {
+      if event is :mishap(id, _) {
+        expect after.phase is :choosing(three) and not three.any(offer => offer.line.has(id))
+      }
+    }
+  })
+}
+
+test "setting up a goal makes a friend" {
+  var made = 0
+  for seed in 0..5 {
+    _ = play_out(seed, (before, _, after) => {
+      for event in after.events {
+        :new_friends(a, b) = event else continue
+        made += 1
+        expect after.events.has(:goal_for(a, b))
+        expect after.friendships.of(a).has(b) and not before.friendships.of(a).has(b)
+      }
+    })
+  }
+
+  expect made > 0
+}
