@@ -68,6 +68,9 @@ pub fn Game.new(
   Game { rival, team, friendships, absences, phase, unit, puck, rng }
 }
 
+// Starts the following week's game, with the same children and friendships.
+pub fn Game.next(self, rival: Rival) -> Game { Game.new(rival, @team, @friendships, @rng) }
+
 // Sends one of the offered groups out.
 pub fn Game.pick(edit self, choice: Choice) {
   require @phase is :choosing(_)

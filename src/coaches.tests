@@ -1,0 +1,50 @@
+// Coaches who pick by a fixed habit, for tests that play whole seasons.
+import random { Rng }
+import ./game { Choice, Game }
+import ./offers { Offer }
+import ./season { Season }
+
+pub type Coach = careless | ruthless | dutiful | thoughtful
+
+pub fn Coach.choose(self, game: Game, three: [Offer; 3], edit rng: Rng) -> Choice {
+  choice = match self {
+    :careless => rng.below(3)
+    :ruthless => three.find_max_by(offer => advantage(game, offer))
+    :dutiful => 0
+    :thoughtful => three.find_max_by(offer => weigh(game, offer))
+  }
+
+  Choice(choice else panic("there are three offers"))
+}
+
+// Roughly the goals that this group would gain over the opponents in a quarter of a game.
+fn advantage(game: Game, offer: Offer) -> F64 {
+  ours = game.strength_of(offer.line)
+  theirs = game.opposition()
+  (F64(ours.edge_over(theirs)) / 25.0).exp() - (F64(theirs.edge_over(ours)) / 25.0).exp()
+}
+
+// Goes for an advantage while the score is close, and otherwise pays back the time that's owed.
+fn weigh(game: Game, offer: Offer) -> F64 {
+  lead = F64(game.goals_for - game.goals_against)
+  played = offer.line.sum(id => {
+    game.team.children[id].seconds_today + game.team.children[id].seconds_this_season
+  })
+
+  advantage(game, offer) / (1.0 + lead * lead / 3.0) - F64(played) / 400.0
+}
+
+// Plays a season, and calls `check` at each whistle.
+pub fn play_season(coach: Coach, seed: Int, check: fn(Game, [Offer; 3])) -> Season {
+  var season = Season.new(seed), rng = random.stream(seed, 1)
+  loop {
+    while copy season.game.phase is :choosing(three) {
+      check(season.game, three)
+      season.game.pick(coach.choose(season.game, three, edit rng))
+      season.game.finish_shift()
+    }
+
+    if season.next_rival() is none { return season }
+    season.start_next_game()
+  }
+}

@@ -1,0 +1,57 @@
+// What a season is worth: half for winning, and half for keeping the promise.
+import ./roster { ChildId, team_size }
+import ./rivals { Rival }
+
+pub const points_for_win = 10
+pub const points_for_tie = 5
+
+// A game earns this much for fairness, less a point for each child who plays under the minimum. An
+// even share of a game is 6:49.
+pub const points_for_fair_game = 5
+pub const minimum_seconds = 330
+
+// The season earns this much for fairness, less a point for each `gap_seconds_per_point` between
+// the children who have played most and least.
+pub const points_for_even_season = 25
+pub const gap_seconds_per_point = 40
+
+// How one game went.
+pub data Report { rival: Rival, goals_for: Size, goals_against: Size, seconds: [Size; team_size] }
+
+pub fn Report.win_points(self) -> Int {
+  if @goals_for > @goals_against {
+    points_for_win
+  } else if @goals_for == @goals_against {
+    points_for_tie
+  } else {
+    0
+  }
+}
+
+pub fn Report.short_changed(self) -> List<ChildId> {
+  roster.ids().filter(id => @seconds[id] < minimum_seconds)
+}
+
+pub fn Report.fairness_points(self) -> Int { max(points_for_fair_game - @short_changed().size, 0) }
+
+// The seconds between the children who have played most and least.
+pub fn gap(reports: [Report]) -> Int {
+  totals = roster.ids().map(id => reports.sum(report => report.seconds[id])).sorted()
+  totals[team_size - 1] - totals[0]
+}
+
+pub fn evenness_points(reports: [Report]) -> Int {
+  max(points_for_even_season - gap(reports) / gap_seconds_per_point, 0)
+}
+
+// Each is out of 50 after five games.
+pub data Score { winning: Int, fairness: Int }
+
+pub fn score(reports: [Report]) -> Score {
+  Score {
+    winning: reports.sum(report => report.win_points()),
+    fairness: reports.sum(report => report.fairness_points()) + evenness_points(reports),
+  }
+}
+
+pub fn Score.total(self) -> Int { @winning + @fairness }

@@ -1,0 +1,30 @@
+const even: [Size; team_size] = [409, 409, 409, 409, 409, 409, 409, 409, 409, 409, 410]
+const stars_only: [Size; team_size] = [900, 900, 900, 900, 900, 0, 0, 0, 0, 0, 0]
+
+fn report(goals_for: Size, goals_against: Size, seconds: [Size; team_size]) -> Report {
+  Report { rival: :elks, goals_for, goals_against, seconds }
+}
+
+test "five wins with even ice time make a hundred" {
+  expect score(List.filled(5, report(1, 0, even))) == Score { winning: 50, fairness: 50 }
+}
+
+test "winning with five children earns nothing for fairness" {
+  expect score(List.filled(5, report(9, 0, stars_only))) == Score { winning: 50, fairness: 0 }
+}
+
+test "a tie is worth half a win" {
+  expect report(2, 2, even).win_points() == 5 and report(1, 2, even).win_points() == 0
+}
+
+test "each child under 5:30 costs a point" {
+  short = report(0, 0, [330, 329, 100, 467, 467, 467, 468, 468, 468, 468, 468])
+  expect short.short_changed() == [1, 2] and short.fairness_points() == 3
+}
+
+test "time that's short in one game can be made up in the next" {
+  first = report(0, 0, [309, 509, 409, 409, 409, 409, 409, 409, 409, 409, 410])
+  second = report(0, 0, [509, 309, 409, 409, 409, 409, 409, 409, 409, 409, 410])
+  expect gap([first]) == 200 and evenness_points([first]) == 20
+  expect gap([first, second]) == 2 and evenness_points([first, second]) == 25
+}

@@ -1,0 +1,57 @@
+// A season: one game against each rival, with the same children throughout.
+import arrays
+import random
+import ./friends { Friendships }
+import ./game { Game }
+import ./rivals { Rival }
+import ./scoring { Report }
+import ./team { Team }
+
+pub const game_count = Rival.all.size
+
+pub type Season {
+  // The game that's being played, or that has just ended.
+  pub game: Game,
+  earlier: List<Report> = [],
+}
+
+// The same seed and the same picks give the same season.
+pub fn Season.new(seed: Int) -> Season {
+  var rng = random.new(seed)
+  friendships = Friendships.new(edit rng)
+  Season { game: Game.new(Rival.all[0], Team.new(), friendships, rng) }
+}
+
+// Counts from 1.
+pub fn Season.game_number(self) -> Int { @earlier.size + 1 }
+
+pub fn Season.next_rival(self) -> Rival? { Rival.all.get(@game_number()) }
+
+pub fn Season.start_next_game(edit self) {
+  require @game.phase is :over
+
+  // The week between games teaches nobody anything, and loses nobody's time.
+  claim every id, now in @game.team.children {
+    now.skills() == (old @game).team.children[id].skills()
+      and now.seconds_this_season == (old @game).team.children[id].seconds_this_season
+  }
+
+  rival = @next_rival() else panic("the season is over")
+  @earlier.push(@report())
+  @game = @game.next(rival)
+}
+
+// How the current game has gone so far.
+pub fn Season.report(self) -> Report {
+  Report {
+    rival: @game.rival,
+    goals_for: @game.goals_for,
+    goals_against: @game.goals_against,
+    seconds: arrays.map(@game.team.children, each => each.seconds_today),
+  }
+}
+
+// The games that are finished.
+pub fn Season.reports(self) -> List<Report> {
+  if @game.phase is :over { @earlier + [@report()] } else { @earlier }
+}

@@ -1,0 +1,41 @@
+import ./coaches { Coach, play_season }
+import ./offers { Offer }
+import ./roster
+
+// The spec's rules for a whistle, from its words.
+fn check_whistle(game: Game, three: [Offer; 3]) {
+  children = game.team.children
+  expect children.sum(each => each.seconds_today) == 5 * game.team.seconds_today
+  expect children.sum(each => each.seconds_this_season) == 5 * game.team.seconds_this_season
+
+  available = roster.ids().filter(id => game.absences.mishap_of(id) is none)
+  least = available.map(id => children[id].seconds_this_season).min()
+  expect three.any(offer => offer.line.any(id => children[id].seconds_this_season == least))
+  expect three.all(
+    offer => Set.of(offer.line).size == 5 and offer.line.all(id => available.has(id))
+  )
+  expect Set.of(three.map(offer => offer.line.sorted())).size == 3
+}
+
+test "the rules hold at every whistle of a season, however it's coached" (seed: Int, coach: Coach) {
+  season = play_season(coach, seed, check_whistle)
+  reports = season.reports()
+  expect reports.map(report => report.rival) == Rival.all
+  expect season.game.team.seconds_this_season == 5 * 900
+  for id, child in season.game.team.children {
+    expect reports.sum(report => report.seconds[id]) == child.seconds_this_season
+  }
+}
+
+test "the same seed and the same picks give the same season" {
+  first = play_season(:careless, 3, (_, _) => {}).reports()
+  expect play_season(:careless, 3, (_, _) => {}).reports() == first
+  expect play_season(:careless, 4, (_, _) => {}).reports() != first
+}
+
+test "the weakest child ends up better under a coach who plays everyone" {
+  pip = 10
+  played = play_season(:dutiful, 1, (_, _) => {}).game.team.children[pip]
+  benched = play_season(:ruthless, 1, (_, _) => {}).game.team.children[pip]
+  expect played.skills().attack >= benched.skills().attack + 10
+}
