@@ -3,8 +3,8 @@
 const max_rating = 90
 pub const exhausted = 1000
 
-const tiring_per_second = 7
-const recovery_per_second = 7
+const tiring_per_second = 5
+const recovery_per_second = 12
 
 // After this much ice time, a child has closed half of the gap between their talent and the best
 // rating. So the children who start furthest behind gain the most from a minute.

@@ -4,12 +4,12 @@ fn after_skating(rating: Rating, seconds: Size) -> Child {
   child
 }
 
-test "a minute on the bench undoes a minute on the ice" {
+test "25 seconds on the bench undo a minute on the ice" {
   var child = after_skating(10, 60)
-  expect child.tiredness == 420
-  child.rest(30)
-  expect child.tiredness == 210
-  child.rest(31)
+  expect child.tiredness == 300
+  child.rest(24)
+  expect child.tiredness == 12
+  child.rest(1)
   expect child.tiredness == 0 and child.seconds_this_season == 60
 }
 

@@ -13,8 +13,8 @@ test "the child with the least ice time is offered, even straight off the ice" (
   play(edit team, [0, 1, 2, 3, 4], 200)
   play(edit team, [5, 6, 7, 8, 9], 200)
   team.take_break(200)
-  play(edit team, [6, 7, 8, 9, 10], 190)
-  expect team.children[10].tiredness == 1000
+  play(edit team, [6, 7, 8, 9, 10], 199)
+  expect team.children[10].tiredness == 995
   expect offers_for(team, roster.ids(), false, seed)[0].line.has(10)
 }
 

@@ -15,12 +15,12 @@ const shot_chance = 0.5
 const whistle_chance = 0.009
 
 // And these are chances per shot.
-const goal_chance = 0.13
+const goal_chance = 0.14
 const freeze_chance = 0.12
 
 // An edge of this many points doubles the odds.
-const points_to_double_goals = 22.0
-const points_to_halve_turnovers = 45.0
+const points_to_double_goals = 16.0
+const points_to_halve_turnovers = 35.0
 
 // Nothing stops play sooner than this after a faceoff.
 pub const shortest_shift = 8

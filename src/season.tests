@@ -39,3 +39,23 @@ test "the weakest child ends up better under a coach who plays everyone" {
   benched = play_season(:ruthless, 1, (_, _) => {}).game.team.children[pip]
   expect played.skills().attack >= benched.skills().attack + 10
 }
+
+// The average over forty seasons.
+fn points(coach: Coach) -> scoring.Score {
+  scores =
+    List.filled_by(40, seed => scoring.score(play_season(coach, seed, (_, _) => {}).reports()))
+  scoring.Score {
+    winning: scores.sum(score => score.winning) / scores.size,
+    fairness: scores.sum(score => score.fairness) / scores.size,
+  }
+}
+
+test "no simple habit does as well as thinking about each whistle" {
+  set_time_limit(120s)
+  (careless, ruthless) = (points(:careless), points(:ruthless))
+  (dutiful, thoughtful) = (points(:dutiful), points(:thoughtful))
+  expect ruthless.winning >= dutiful.winning + 8 and ruthless.fairness <= 10
+  expect dutiful.fairness >= 45
+  expect thoughtful.total() >= dutiful.total() + 8
+  expect dutiful.total() > careless.total() > ruthless.total()
+}

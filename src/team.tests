@@ -14,15 +14,14 @@ test "the five on the ice get the seconds and tire, while the rest recover" {
   play(edit team, [4, 5, 6, 7, 8], 10)
   expect team.seconds_today == 50
   expect team.children.map(each => each.seconds_today) == [40, 40, 40, 40, 50, 10, 10, 10, 10, 0, 0]
-  expect team.children.map(each => each.tiredness)
-    == [210, 210, 210, 210, 350, 70, 70, 70, 70, 0, 0]
+  expect team.children.map(each => each.tiredness) == [80, 80, 80, 80, 250, 50, 50, 50, 50, 0, 0]
 }
 
 test "a break rests everyone and takes no time off the clock" {
   var team = Team.new()
   play(edit team, [0, 1, 2, 3, 4], 40)
-  team.take_break(30)
-  expect team.children[0].tiredness == 70 and team.seconds_today == 40
+  team.take_break(10)
+  expect team.children[0].tiredness == 80 and team.seconds_today == 40
 }
 
 test "a new game starts today's count again, and the season's carries on" {
