@@ -1,7 +1,12 @@
 // The state of the interface. This module knows nothing about the screen.
-import ./child { Child }
-import ./roster { team_size }
+import ./game { Choice }
+import ./season { Season }
 
-pub data App { children: [Child; team_size] }
+pub data App { season: Season }
 
-pub fn App.new() -> App { App { children: roster.children() } }
+pub fn App.new(seed: Int) -> App { App { season: Season.new(seed) } }
+
+pub fn App.pick(edit self, choice: Choice) {
+  @season.game.pick(choice)
+  @season.game.finish_shift()
+}

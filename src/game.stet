@@ -69,7 +69,9 @@ pub fn Game.new(
 }
 
 // Starts the following week's game, with the same children and friendships.
-pub fn Game.next(self, rival: Rival) -> Game { Game.new(rival, @team, @friendships, @rng) }
+pub fn Game.next(self, rival: Rival) -> Game {
+  Game.new(rival, copy @team, copy @friendships, @rng)
+}
 
 // Sends one of the offered groups out.
 pub fn Game.pick(edit self, choice: Choice) {

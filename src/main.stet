@@ -10,7 +10,10 @@ import ./app { App }
 import ./view
 
 // Coach a youth hockey team, and give every child a fair share of the ice.
-data Options is cli.Cli {}
+data Options is cli.Cli {
+  // Plays the season that has this number, and not a random one.
+  seed: Int?,
+}
 
 // How long the program has to finish after a signal such as SIGTERM.
 const time_to_stop = 5s
@@ -29,8 +32,8 @@ fn run_on_screen(edit app: App) -> ui.Ending {
 }
 
 fn main() -> u8 {
-  _ = cli.read<Options>("shift") catch e { return cli.report(e) }
-  var app = App.new()
+  options = cli.read<Options>("shift") catch e { return cli.report(e) }
+  var app = App.new(options.seed else Random.below(1_000_000))
   ending = run_on_screen(edit app) catch e {
     return io.report(1, "shift: can't use the terminal: {e}")
   }

@@ -1,9 +1,38 @@
 // A Session runs the view with no terminal.
 
-test "the screen shows the children and the keys" {
-  var app = App.new(), session = ui.Session.new((80, 24))
-  frame = session.render((edit provider) => with ui.View = edit provider { show(edit app) })
-  expect frame.text().contains("Maya   80  62")
-  expect frame.text().contains("Pip    10  10")
-  expect frame.text().contains("quit")
+fn screen(edit session: ui.Session, edit app: App) -> Text {
+  session.render((edit provider) => with ui.View = edit provider { show(edit app) }).text()
+}
+
+fn press(edit session: ui.Session, edit app: App, keys: Str) -> Text {
+  session.send_keys(keys)
+  screen(edit session, edit app)
+}
+
+test "a whistle shows the children, the opponents and three groups" {
+  var app = App.new(1), session = ui.Session.new((80, 24))
+  text = press(edit session, edit app, "12")
+  expect text.contains("Gophers  1 - 0  Elks") and text.contains("1st period  2:31")
+  expect text.contains("  Maya   80  63 ■■■■·  2:29   2:29 Yuri")
+  expect text.contains("▸ Yuri   16  42 ·····  0:00   0:00 (cold toes)")
+  expect text.contains("Elks coming out") and text.contains("The beginners")
+  expect ["1  Owed a turn", "2  Hold the lead", "3  Pals"].all(title => text.contains(title))
+  expect text.contains("Noah  ·····  0:00 ♥P") and text.contains("Att 37 +15  Def 26 +8")
+}
+
+test "each number sends out the group on its card" {
+  choice = each(0, 1, 2)
+  var app = App.new(1), session = ui.Session.new((80, 24))
+  :choosing(three) = copy app.season.game.phase else panic("a game starts with a choice")
+  _ = press(edit session, edit app, "{choice + 1}")
+  for id, child in app.season.game.team.children {
+    expect (child.seconds_today > 0) == three[choice].line.has(id)
+  }
+}
+
+test "a screen of any size shows the game, or asks for more room" (columns: u8, rows: u8) {
+  var app = App.new(1), session = ui.Session.new((Int(columns), Int(rows)))
+  text = screen(edit session, edit app)
+  expect text.contains("Your bench") == (columns >= 80 and rows >= 24)
+  if 20 <= columns < 80 and rows >= 5 { expect text.contains("Please") }
 }
