@@ -16,6 +16,9 @@ const intermission_seconds = 40
 // The position of one of the three offers.
 pub type Choice = Int where 0 <= it < 3
 
+// Counts from 1.
+pub type Period = Int where 1 <= it <= 3
+
 pub type Phase = choosing([Offer; 3]) | playing(Line) | over
 
 pub type Event =
@@ -25,7 +28,7 @@ pub type Event =
   | shot_against
   | frozen
   | whistle(Call)
-  | buzzer(Int)  // The period that has ended.
+  | buzzer(Period)
   | new_friends(ChildId, ChildId)
   | mishap(ChildId, Mishap)
 

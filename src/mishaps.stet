@@ -6,14 +6,14 @@ const max_away = 3
 const max_whistles_away = 3
 const chance_per_whistle = 0.16
 
-pub table Mishap | label: Str   | story: Str {
-  lace           | "lace"       | "has snapped a skate lace"
-  bathroom       | "bathroom"   | "really needs the bathroom"
-  toes           | "cold toes"  | "has gone in to thaw ten toes"
-  nosebleed      | "nosebleed"  | "has a nosebleed"
-  helmet         | "helmet"     | "has lost a helmet screw"
-  hiccups        | "hiccups"    | "can't stop hiccuping"
-  mouthguard     | "mouthguard" | "is hunting for a mouthguard"
+pub table Mishap | label: Str  | story: Str {
+  lace           | "lace"      | "has snapped a lace"
+  bathroom       | "bathroom"  | "needs the bathroom"
+  toes           | "cold toes" | "can't feel any toes"
+  nosebleed      | "nosebleed" | "has a nosebleed"
+  helmet         | "helmet"    | "lost a helmet screw"
+  hiccups        | "hiccups"   | "has the hiccups"
+  lost_mitt      | "lost mitt" | "can't find a mitt"
 }
 
 pub data Absence { id: ChildId, mishap: Mishap, whistles_left: Size }

@@ -47,7 +47,7 @@ pub table Call | story: Str {
   pile_up      | "Everybody falls down."
   out_of_play  | "Puck over the glass."
   net_off      | "The net comes loose."
-  lost_mitt    | "A glove is on the ice."
+  icing        | "Icing, by accident."
 }
 
 // What came of one second.

@@ -2,6 +2,7 @@
 import extra/term_ui as ui
 import ./app { App }
 import ./bench_view
+import ./commentary
 import ./look { run }
 import ./offers_view
 
@@ -24,9 +25,12 @@ pub fn show(edit app: App) {
 
 fn game_screen(edit app: App) {
   bench_view.scoreboard(app.season)
-  ui.row(() => {
+  ui.row(height: :fixed(14), () => {
     bench_view.children(app.season.game)
-    ui.column(width: :fill, () => bench_view.opponents(app.season.game))
+    ui.column(width: :fill, () => {
+      bench_view.opponents(app.season.game)
+      commentary.panel(app.season.game)
+    })
   })
 
   if app.season.game.phase is :choosing(three) {

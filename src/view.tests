@@ -20,6 +20,13 @@ test "a whistle shows the children, the opponents and three groups" {
   expect text.contains("Noah  ·····  0:00 ♥P") and text.contains("Att 37 +15  Def 26 +8")
 }
 
+test "the play-by-play starts with a rumour, and then tells of the last shift" {
+  var app = App.new(1), session = ui.Session.new((80, 24))
+  expect screen(edit session, edit app).contains("Elbow Elks")
+  text = press(edit session, edit app, "1")
+  expect text.contains("Last shift: 2:20") and text.contains("Yuri can't feel any toes.")
+}
+
 test "each number sends out the group on its card" {
   choice = each(0, 1, 2)
   var app = App.new(1), session = ui.Session.new((80, 24))
