@@ -4,10 +4,16 @@ import ./app { App }
 import ./bench_view
 import ./commentary
 import ./look { run }
+import ./offers { Offer }
 import ./offers_view
+import ./rink_view
+import ./team { Line }
 
 const width = 80
 const height = 24
+
+const second_of_play = 110ms
+const pause_at_whistle = 1100ms
 
 pub fn show(edit app: App) {
   ui.with_size((columns, rows) => {
@@ -33,13 +39,33 @@ fn game_screen(edit app: App) {
     })
   })
 
-  if app.season.game.phase is :choosing(three) {
-    offers_view.cards(app.season.game, three)
-    keys([("1 2 3", "send a group out")])
-    for choice, key in ['1', '2', '3'] {
-      if ui.is_pressed(:char(key)) { return app.pick(choice) }
-    }
+  if copy app.on_rink is some(line) {
+    watch_shift(edit app, line)
+  } else if copy app.season.game.phase is :choosing(three) {
+    choose_group(edit app, three)
   }
+}
+
+fn choose_group(edit app: App, three: [Offer; 3]) {
+  offers_view.cards(app.season.game, three)
+  keys([("1 2 3", "send a group out")])
+  for choice, key in ['1', '2', '3'] {
+    if ui.is_pressed(:char(key)) { return app.pick(choice) }
+  }
+}
+
+fn watch_shift(edit app: App, line: Line) {
+  rink_view.rink(app.season.game, line)
+  ui.spacer()
+  keys([("Space", "skip to the whistle")])
+
+  if app.season.game.phase is :playing(_) {
+    if ui.every("second", second_of_play) { app.season.game.play_second() }
+  } else if ui.after("whistle", pause_at_whistle) {
+    app.on_rink = none
+  }
+
+  if ui.is_pressed(:char(' ')) { app.skip_to_whistle() }
 }
 
 // The bottom row, which lists these keys and the ones that always work.

@@ -11,7 +11,7 @@ fn press(edit session: ui.Session, edit app: App, keys: Str) -> Text {
 
 test "a whistle shows the children, the opponents and three groups" {
   var app = App.new(1), session = ui.Session.new((80, 24))
-  text = press(edit session, edit app, "12")
+  text = press(edit session, edit app, "1 2 ")
   expect text.contains("Gophers  1 - 0  Elks") and text.contains("1st period  2:31")
   expect text.contains("  Maya   80  63 ■■■■·  2:29   2:29 Yuri")
   expect text.contains("▸ Yuri   16  42 ·····  0:00   0:00 (cold toes)")
@@ -23,7 +23,7 @@ test "a whistle shows the children, the opponents and three groups" {
 test "the play-by-play starts with a rumour, and then tells of the last shift" {
   var app = App.new(1), session = ui.Session.new((80, 24))
   expect screen(edit session, edit app).contains("Elbow Elks")
-  text = press(edit session, edit app, "1")
+  text = press(edit session, edit app, "1 ")
   expect text.contains("Last shift: 2:20") and text.contains("Yuri can't feel any toes.")
 }
 
@@ -31,10 +31,44 @@ test "each number sends out the group on its card" {
   choice = each(0, 1, 2)
   var app = App.new(1), session = ui.Session.new((80, 24))
   :choosing(three) = copy app.season.game.phase else panic("a game starts with a choice")
-  _ = press(edit session, edit app, "{choice + 1}")
+  _ = press(edit session, edit app, "{choice + 1} ")
   for id, child in app.season.game.team.children {
     expect (child.seconds_today > 0) == three[choice].line.has(id)
   }
+}
+
+test "a shift that's watched ends as it would if it were skipped" (seed: Int) {
+  var skipped = App.new(seed), watched = App.new(seed), session = ui.Session.new((80, 24))
+  expected = press(edit session, edit skipped, "2 ")
+  var text = press(edit session, edit watched, "2")
+  while watched.on_rink is some(line) {
+    // The rink is on rows 15 to 21.
+    rink = text.lines()[15..22].join("\n")
+    expect line.all(id => rink.contains(watched.season.game.team.children[id].name))
+    expect rink.count("X") == 5 and rink.count("●") == 1
+    session.advance(second_of_play)
+    text = screen(edit session, edit watched)
+  }
+
+  expect text == expected
+}
+
+test "a number that's pressed during a shift picks nothing" {
+  var app = App.new(1), session = ui.Session.new((80, 24))
+  before = press(edit session, edit app, "1")
+  expect press(edit session, edit app, "23") == before
+}
+
+test "the clock stops while the window is too small" {
+  var app = App.new(1), session = ui.Session.new((80, 24))
+  _ = press(edit session, edit app, "1")
+  session.resize((40, 10))
+  for _ in 0..5 {
+    _ = screen(edit session, edit app)
+    session.advance(1s)
+  }
+
+  expect app.season.game.team.seconds_today == 0
 }
 
 test "a screen of any size shows the game, or asks for more room" (columns: u8, rows: u8) {
