@@ -25,6 +25,7 @@ pub type Child {
   // This includes today's.
   pub readonly seconds_this_season: Size = 0,
 }
+  claim @seconds_today <= @seconds_this_season
   // Skills follow from talent and ice time, so nothing but ice time can change them.
   claim every method { @talent == old @talent }
 
@@ -52,11 +53,14 @@ pub fn Child.start_game(edit self) {
 }
 
 // What the child can do when fresh.
-pub fn Child.skills(self) -> Skills {
-  Skills {
-    attack: grown(@talent.attack, @seconds_this_season),
-    defence: grown(@talent.defence, @seconds_this_season),
-  }
+pub fn Child.skills(self) -> Skills { @skills_after(@seconds_this_season) }
+
+pub fn Child.skills_before_today(self) -> Skills {
+  @skills_after(@seconds_this_season - @seconds_today)
+}
+
+fn Child.skills_after(self, seconds: Size) -> Skills {
+  Skills { attack: grown(@talent.attack, seconds), defence: grown(@talent.defence, seconds) }
 }
 
 // What the child can do right now. An exhausted child has half of their skills.

@@ -29,4 +29,6 @@ test "a new game keeps the season's seconds and what was learned" {
   child.start_game()
   expect child.seconds_today == 0 and child.seconds_this_season == 2000
   expect child.form() == Skills { attack: 36, defence: 36 }
+  for _ in 0..2000 { child.skate() }
+  expect child.skills_before_today().attack == 36 and child.skills().attack == 50
 }

@@ -54,6 +54,15 @@ pub fn time_today(child: Child, seconds_played: Size) -> Run {
   run(clock(child.seconds_today).pad_start(5), style)
 }
 
+// One row of a scorecard.
+pub fn points(title: Str, earned: Int, possible: Int, reason: Str) {
+  row([
+    run(title.pad_end(10), strong),
+    run("{earned} of {possible}".pad_start(9), if earned == possible { good } else { plain }),
+    run("   {reason}"),
+  ])
+}
+
 test "a clock shows minutes and seconds" {
   expect clock(0) == "0:00" and clock(409) == "6:49" and clock(4500) == "75:00"
 }

@@ -6,6 +6,7 @@ import ./commentary
 import ./look { run }
 import ./offers { Offer }
 import ./offers_view
+import ./report_view
 import ./rink_view
 import ./team { Line }
 
@@ -31,6 +32,8 @@ pub fn show(edit app: App) {
 
 fn game_screen(edit app: App) {
   bench_view.scoreboard(app.season)
+  if app.season.game.phase is :over and app.on_rink is none { return read_report(edit app) }
+
   ui.row(height: :fixed(14), () => {
     bench_view.children(app.season.game)
     ui.column(width: :fill, () => {
@@ -66,6 +69,13 @@ fn watch_shift(edit app: App, line: Line) {
   }
 
   if ui.is_pressed(:char(' ')) { app.skip_to_whistle() }
+}
+
+fn read_report(edit app: App) {
+  report_view.report(app.season)
+  rival = app.season.next_rival() else return keys([])
+  keys([("Enter", "play the {rival.town} {rival.nickname}")])
+  if ui.is_pressed(:enter) { app.season.start_next_game() }
 }
 
 // The bottom row, which lists these keys and the ones that always work.

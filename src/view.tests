@@ -9,6 +9,12 @@ fn press(edit session: ui.Session, edit app: App, keys: Str) -> Text {
   screen(edit session, edit app)
 }
 
+// Presses the same number at every whistle until the game is over.
+fn play_game(edit session: ui.Session, edit app: App, key: Str) -> Text {
+  while app.season.game.phase is not :over { _ = press(edit session, edit app, "{key} ") }
+  screen(edit session, edit app)
+}
+
 test "a whistle shows the children, the opponents and three groups" {
   var app = App.new(1), session = ui.Session.new((80, 24))
   text = press(edit session, edit app, "1 2 ")
@@ -69,6 +75,18 @@ test "the clock stops while the window is too small" {
   }
 
   expect app.season.game.team.seconds_today == 0
+}
+
+test "a game ends with the parents' verdict, and Enter starts the next" {
+  var app = App.new(1), session = ui.Session.new((80, 24))
+  text = play_game(edit session, edit app, "2")
+  expect text.contains("Gophers  4 - 2  Elks") and text.contains("Final")
+  expect text.contains("Maya  ■■■■■■■■■■■■■·· 12:51  +1  +4")
+  expect text.contains("Ines  ···············  0:00          \"I'm phoning the league.\"")
+  expect text.contains("10 of 10   You beat the Elks.")
+  expect text.contains("1 of 5   4 children played less than 5:30.")
+  next = press(edit session, edit app, "\r")
+  expect next.contains("Game 2 of 5") and next.contains("Gophers  0 - 0  Badgers")
 }
 
 test "a screen of any size shows the game, or asks for more room" (columns: u8, rows: u8) {
