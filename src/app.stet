@@ -3,8 +3,11 @@ import ./game { Choice }
 import ./season { Season }
 import ./team { Line }
 
+pub type Screen = game | summary
+
 pub data App {
   season: Season,
+  screen: Screen = :game,
   // The children who are shown on the rink. They stay for a moment after the whistle.
   on_rink: Line? = none,
 }
@@ -21,3 +24,12 @@ pub fn App.skip_to_whistle(edit self) {
   @season.game.finish_shift()
   @on_rink = none
 }
+
+// Moves on from the report of a game.
+pub fn App.go_on(edit self) {
+  if @season.next_rival() is none { @screen = :summary } else { @season.start_next_game() }
+}
+
+pub fn App.start_another_season(edit self) { self = App.new(random_seed()) }
+
+pub fn random_seed() -> Int { Random.below(1_000_000_000) }

@@ -1,6 +1,6 @@
 // The top of the screen during a game: the scoreboard, the children and the opponents.
 import extra/term_ui as ui
-import extra/tui { Run, Style }
+import extra/tui { Run }
 import ./game { Game, period_seconds }
 import ./look { run }
 import ./roster { ChildId, team_size }
@@ -9,7 +9,7 @@ import ./team { line_size }
 
 pub fn scoreboard(season: Season) {
   game = season.game
-  ui.row(padding: (1, 0), style: Style { reverse: true, bold: true }, () => {
+  ui.row(padding: (1, 0), style: look.headline, () => {
     ui.label("Game {season.game_number()} of {game_count}", width: :fixed(18))
     ui.label(
       "Gophers  {game.goals_for} - {game.goals_against}  {game.rival.nickname}",

@@ -12,6 +12,7 @@ pub const good = Style { color: :green }
 pub const worrying = Style { color: :yellow }
 pub const bad = Style { color: :red }
 pub const friendly = Style { color: :magenta }
+pub const headline = Style { reverse: true, bold: true }
 pub const accent = Style { color: :cyan, bold: true }
 
 pub fn run(text: Str, style: Style = Style {}) -> Run { Run { text, style } }

@@ -6,7 +6,7 @@ import io
 import screen_io { ScreenIo }
 import terminal
 import extra/term_ui as ui
-import ./app { App }
+import ./app { App, random_seed }
 import ./view
 
 // Coach a youth hockey team, and give every child a fair share of the ice.
@@ -33,7 +33,7 @@ fn run_on_screen(edit app: App) -> ui.Ending {
 
 fn main() -> u8 {
   options = cli.read<Options>("shift") catch e { return cli.report(e) }
-  var app = App.new(options.seed else Random.below(1_000_000))
+  var app = App.new(options.seed else random_seed())
   ending = run_on_screen(edit app) catch e {
     return io.report(1, "shift: can't use the terminal: {e}")
   }

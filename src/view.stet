@@ -8,6 +8,7 @@ import ./offers { Offer }
 import ./offers_view
 import ./report_view
 import ./rink_view
+import ./summary_view
 import ./team { Line }
 
 const width = 80
@@ -22,7 +23,10 @@ pub fn show(edit app: App) {
       ui.text("Please make this window at least {width} columns by {height} rows.")
     } else {
       ui.column(padding: ((columns - width) / 2, (rows - height) / 2), () => {
-        ui.column(width: :fixed(width), height: :fixed(height), () => game_screen(edit app))
+        ui.column(width: :fixed(width), height: :fixed(height), () => match app.screen {
+          :game => game_screen(edit app)
+          :summary => read_summary(edit app)
+        })
       })
     }
   })
@@ -73,9 +77,15 @@ fn watch_shift(edit app: App, line: Line) {
 
 fn read_report(edit app: App) {
   report_view.report(app.season)
-  rival = app.season.next_rival() else return keys([])
-  keys([("Enter", "play the {rival.town} {rival.nickname}")])
-  if ui.is_pressed(:enter) { app.season.start_next_game() }
+  next = app.season.next_rival().map(rival => "play the {rival.town} {rival.nickname}")
+  keys([("Enter", next else "see how the season went")])
+  if ui.is_pressed(:enter) { app.go_on() }
+}
+
+fn read_summary(edit app: App) {
+  summary_view.summary(app.season)
+  keys([("n", "coach another season")])
+  if ui.is_pressed(:char('n')) { app.start_another_season() }
 }
 
 // The bottom row, which lists these keys and the ones that always work.

@@ -89,6 +89,22 @@ test "a game ends with the parents' verdict, and Enter starts the next" {
   expect next.contains("Game 2 of 5") and next.contains("Gophers  0 - 0  Badgers")
 }
 
+test "five games end with the season's score, and n starts another season" {
+  var app = App.new(1), session = ui.Session.new((80, 24)), text = Text()
+  for _ in 0..5 {
+    _ = play_game(edit session, edit app, "1")
+    text = press(edit session, edit app, "\r")
+  }
+
+  expect text.contains("Pip   ■■■■■■········ 34:20  10 → 37  10 → 37")
+  expect text.contains("Badgers   5-1      10     5") and text.contains("Pip gets the ribbon")
+  expect text.contains("15 of 50   Won 1, lost 3 and tied 1.")
+  expect text.contains("49 of 50   25 from the games, and 24 for a gap of 0:54.")
+  expect text.contains("Your season: 64 of 100") and text.contains("Everybody got a shift")
+  expect press(edit session, edit app, "n").contains("Game 1 of 5")
+  expect app.season.game.team.seconds_this_season == 0
+}
+
 test "a screen of any size shows the game, or asks for more room" (columns: u8, rows: u8) {
   var app = App.new(1), session = ui.Session.new((Int(columns), Int(rows)))
   text = screen(edit session, edit app)

@@ -1,0 +1,134 @@
+// The screen at the end of the season.
+import extra/term_ui as ui
+import extra/tui { Run }
+import ./child { Child }
+import ./game { Game, game_seconds }
+import ./look { run }
+import ./roster
+import ./scoring { Report, Score }
+import ./season { Season, game_count }
+
+const half_of_score = game_count * scoring.points_for_win
+
+pub fn summary(season: Season) {
+  reports = season.reports()
+  ui.label("The season is over", style: look.headline, align: :center)
+  ui.row(() => {
+    ui.panel("What the minutes made of them", width: :fixed(49), padding: (1, 0), () => {
+      ui.label("Child Ice time               Attack  Defence", style: look.faint)
+      for child in season.game.team.children { look.row(child_row(child)) }
+    })
+
+    ui.column(width: :fill, () => {
+      ui.panel("Games", padding: (1, 0), () => {
+        ui.label("Against  Score    Win  Fair", style: look.faint)
+        for report in reports { look.row(game_row(report)) }
+      })
+
+      ui.panel("At the windup", height: :fixed(6), padding: (1, 0), () => awards(season.game))
+    })
+  })
+
+  score = scoring.score(reports)
+  ui.panel(
+    "Your season: {score.total()} of 100",
+    height: :fill,
+    padding: (1, 0),
+    border_style: look.accent,
+    () => {
+      look.points("Winning", score.winning, half_of_score, record(reports))
+      look.points("Fairness", score.fairness, half_of_score, evenness(reports))
+      ui.spacer()
+      (title, story) = verdict(score)
+      ui.label(title, style: look.accent)
+      ui.text(story)
+    },
+  )
+}
+
+fn child_row(child: Child) -> List<Run> {
+  skills = child.skills()
+  [run(child.name.pad_end(6))]
+    + look.bar(child.seconds_this_season, game_count * game_seconds, 14, look.good)
+    + [run(look.clock(child.seconds_this_season).pad_start(6))]
+    + growth(child.talent.attack, skills.attack)
+    + growth(child.talent.defence, skills.defence)
+}
+
+fn growth(fall: Int, spring: Int) -> List<Run> { [run("  {fall} → ", look.faint), run("{spring}")] }
+
+fn game_row(report: Report) -> List<Run> {
+  style = match report.win_points() {
+    scoring.points_for_win => look.good
+    0 => look.bad
+    else => look.plain
+  }
+
+  [
+    run(report.rival.nickname.pad_end(9)),
+    run("{report.goals_for}".pad_start(2) + "-" + "{report.goals_against}".pad_end(2), style),
+    run("{report.win_points()}".pad_start(7) + "{report.fairness_points()}".pad_start(6)),
+  ]
+}
+
+fn awards(game: Game) {
+  best = game.team.children.max_by(improvement) else panic("the team has children")
+  ui.text("{best.name} gets the ribbon for most improved.")
+  ui.text(
+    "There are {game.friendships.count_pairs_in(roster.ids())} pairs of friends on the team.",
+    style: look.friendly,
+  )
+}
+
+fn improvement(child: Child) -> Int {
+  skills = child.skills()
+  skills.attack + skills.defence - child.talent.attack - child.talent.defence
+}
+
+fn record(reports: [Report]) -> Text {
+  won = reports.count(game => game.goals_for > game.goals_against)
+  lost = reports.count(game => game.goals_for < game.goals_against)
+  "Won {won}, lost {lost} and tied {reports.size - won - lost}."
+}
+
+fn evenness(reports: [Report]) -> Text {
+  in_games = reports.sum(game => game.fairness_points())
+  gap = look.clock(scoring.gap(reports))
+  "{in_games} from the games, and {scoring.evenness_points(reports)} for a gap of {gap}."
+}
+
+fn verdict(score: Score) -> (Str, Str) {
+  (has_won, was_fair) = (score.winning >= 35, score.fairness >= 40)
+  if score.total() >= 90 {
+    (
+      "Coach of the Year",
+      "There's a banner in the rafters, and all eleven children think that they won it. They're right.",
+    )
+  } else if has_won and was_fair {
+    (
+      "Asked back for next year",
+      "A winning team and a promise kept. You get a signed stick and a freezer full of sausage.",
+    )
+  } else if was_fair {
+    (
+      "Everybody got a shift",
+      "You kept your word, and they all sign up again. A few more wins were there for the taking.",
+    )
+  } else if has_won {
+    (
+      "A quiet windup party",
+      "The standings look good, but some families stay home, and one pair of skates is for sale.",
+    )
+  } else {
+    (
+      "Thanks for volunteering",
+      "Not many wins, and not much of a promise. The club wonders if you'd like to run the canteen.",
+    )
+  }
+}
+
+test "a winning season that breaks the promise isn't praised" {
+  expect verdict(Score { winning: 50, fairness: 39 }).0 == "A quiet windup party"
+  expect verdict(Score { winning: 50, fairness: 40 }).0 == "Coach of the Year"
+  expect verdict(Score { winning: 0, fairness: 50 }).0 == "Everybody got a shift"
+}
