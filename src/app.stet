@@ -8,6 +8,9 @@ pub type Screen = game | summary
 pub data App {
   season: Season,
   screen: Screen = :game,
+  // The help covers the screen, and stops the clock. The program starts with it open.
+  is_help_open: Bool = true,
+  is_confirming_quit: Bool = false,
   // The children who are shown on the rink. They stay for a moment after the whistle.
   on_rink: Line? = none,
 }
@@ -30,6 +33,13 @@ pub fn App.go_on(edit self) {
   if @season.next_rival() is none { @screen = :summary } else { @season.start_next_game() }
 }
 
-pub fn App.start_another_season(edit self) { self = App.new(random_seed()) }
+pub fn App.start_another_season(edit self) {
+  self = App { season: Season.new(random_seed()), is_help_open: false }
+}
+
+// Nothing is saved, so quitting now would throw this away.
+pub fn App.is_mid_season(self) -> Bool {
+  @season.game.team.seconds_this_season > 0 and @screen is not :summary
+}
 
 pub fn random_seed() -> Int { Random.below(1_000_000_000) }

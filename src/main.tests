@@ -35,3 +35,11 @@ test "it says so if there's no terminal" {
   Terminal.attached = false
   expect main() == 1 and Log.lines.any(line => line.contains("can't use the terminal"))
 }
+
+test "--seed chooses the season" {
+  run_as_written()
+  Env.arguments = ["--seed", "1"]
+  Stdin.after(1s, "\r1 ")
+  Stdin.after(2s, "qy")
+  expect main() == 0 and Stdout.out.contains("Last shift: 2:20")
+}

@@ -1,8 +1,10 @@
 // Which screen is shown, and what each key does.
 import extra/term_ui as ui
+import extra/tui { Run }
 import ./app { App }
 import ./bench_view
 import ./commentary
+import ./help_view
 import ./look { run }
 import ./offers { Offer }
 import ./offers_view
@@ -23,15 +25,41 @@ pub fn show(edit app: App) {
       ui.text("Please make this window at least {width} columns by {height} rows.")
     } else {
       ui.column(padding: ((columns - width) / 2, (rows - height) / 2), () => {
-        ui.column(width: :fixed(width), height: :fixed(height), () => match app.screen {
-          :game => game_screen(edit app)
-          :summary => read_summary(edit app)
-        })
+        ui.column(width: :fixed(width), height: :fixed(height), () => current_screen(edit app))
       })
     }
   })
 
-  if ui.is_pressed(:char('q')) { ui.quit() }
+  if ui.is_pressed(:char('q')) {
+    if app.is_mid_season() { app.is_confirming_quit = true } else { ui.quit() }
+  }
+
+  if app.is_confirming_quit { confirm_quit(edit app) }
+}
+
+fn current_screen(edit app: App) {
+  if app.is_help_open { return read_help(edit app) }
+  match app.screen {
+    :game => game_screen(edit app)
+    :summary => read_summary(edit app)
+  }
+
+  if ui.is_pressed(:char('?')) { app.is_help_open = true }
+}
+
+fn confirm_quit(edit app: App) {
+  ui.dialog("quit", "Leave the rink?", width: :fixed(36), () => {
+    ui.label(" This season won't be saved.")
+    look.row(key_hints([("y", "quit"), ("n", "keep coaching")]))
+    if ui.is_pressed(:char('y')) { ui.quit() }
+    if ui.is_pressed(:char('n')) or ui.is_pressed(:escape) { app.is_confirming_quit = false }
+  })
+}
+
+fn read_help(edit app: App) {
+  help_view.help()
+  look.row(key_hints([("Enter", "go to the bench"), ("q", "quit")]))
+  if ui.is_pressed(:enter) or ui.is_pressed(:escape) { app.is_help_open = false }
 }
 
 fn game_screen(edit app: App) {
@@ -66,6 +94,7 @@ fn watch_shift(edit app: App, line: Line) {
   ui.spacer()
   keys([("Space", "skip to the whistle")])
 
+  if app.is_confirming_quit { return }
   if app.season.game.phase is :playing(_) {
     if ui.every("second", second_of_play) { app.season.game.play_second() }
   } else if ui.after("whistle", pause_at_whistle) {
@@ -89,8 +118,8 @@ fn read_summary(edit app: App) {
 }
 
 // The bottom row, which lists these keys and the ones that always work.
-fn keys(own: [(Str, Str)]) {
-  look.row((own + [("q", "quit")]).flat_map(((key, action)) => {
-    [run(" {key} ", look.accent), run("{action}  ", look.faint)]
-  }))
+fn keys(own: [(Str, Str)]) { look.row(key_hints(own + [("?", "help"), ("q", "quit")])) }
+
+fn key_hints(hints: [(Str, Str)]) -> List<Run> {
+  hints.flat_map(((key, action)) => [run(" {key} ", look.accent), run("{action}  ", look.faint)])
 }

@@ -1,4 +1,7 @@
 // A Session runs the view with no terminal.
+import random
+
+fn at_bench(seed: Int) -> App { App { ..App.new(seed), is_help_open: false } }
 
 fn screen(edit session: ui.Session, edit app: App) -> Text {
   session.render((edit provider) => with ui.View = edit provider { show(edit app) }).text()
@@ -16,7 +19,7 @@ fn play_game(edit session: ui.Session, edit app: App, key: Str) -> Text {
 }
 
 test "a whistle shows the children, the opponents and three groups" {
-  var app = App.new(1), session = ui.Session.new((80, 24))
+  var app = at_bench(1), session = ui.Session.new((80, 24))
   text = press(edit session, edit app, "1 2 ")
   expect text.contains("Gophers  1 - 0  Elks") and text.contains("1st period  2:31")
   expect text.contains("  Maya   80  63 ■■■■·  2:29   2:29 Yuri")
@@ -27,7 +30,7 @@ test "a whistle shows the children, the opponents and three groups" {
 }
 
 test "the play-by-play starts with a rumour, and then tells of the last shift" {
-  var app = App.new(1), session = ui.Session.new((80, 24))
+  var app = at_bench(1), session = ui.Session.new((80, 24))
   expect screen(edit session, edit app).contains("Elbow Elks")
   text = press(edit session, edit app, "1 ")
   expect text.contains("Last shift: 2:20") and text.contains("Yuri can't feel any toes.")
@@ -35,7 +38,7 @@ test "the play-by-play starts with a rumour, and then tells of the last shift" {
 
 test "each number sends out the group on its card" {
   choice = each(0, 1, 2)
-  var app = App.new(1), session = ui.Session.new((80, 24))
+  var app = at_bench(1), session = ui.Session.new((80, 24))
   :choosing(three) = copy app.season.game.phase else panic("a game starts with a choice")
   _ = press(edit session, edit app, "{choice + 1} ")
   for id, child in app.season.game.team.children {
@@ -44,7 +47,7 @@ test "each number sends out the group on its card" {
 }
 
 test "a shift that's watched ends as it would if it were skipped" (seed: Int) {
-  var skipped = App.new(seed), watched = App.new(seed), session = ui.Session.new((80, 24))
+  var skipped = at_bench(seed), watched = at_bench(seed), session = ui.Session.new((80, 24))
   expected = press(edit session, edit skipped, "2 ")
   var text = press(edit session, edit watched, "2")
   while watched.on_rink is some(line) {
@@ -60,25 +63,31 @@ test "a shift that's watched ends as it would if it were skipped" (seed: Int) {
 }
 
 test "a number that's pressed during a shift picks nothing" {
-  var app = App.new(1), session = ui.Session.new((80, 24))
+  var app = at_bench(1), session = ui.Session.new((80, 24))
   before = press(edit session, edit app, "1")
   expect press(edit session, edit app, "23") == before
 }
 
-test "the clock stops while the window is too small" {
-  var app = App.new(1), session = ui.Session.new((80, 24))
+test "the clock stops for the help, for the question about quitting, and in a small window" {
+  var app = at_bench(1), session = ui.Session.new((80, 24))
   _ = press(edit session, edit app, "1")
-  session.resize((40, 10))
+  session.advance(second_of_play)
+  _ = screen(edit session, edit app)
+  match each("?", "q", "shrink") {
+    "shrink" => session.resize((40, 10))
+    key => session.send_keys(key)
+  }
+
   for _ in 0..5 {
     _ = screen(edit session, edit app)
     session.advance(1s)
   }
 
-  expect app.season.game.team.seconds_today == 0
+  expect app.season.game.team.seconds_today == 1
 }
 
 test "a game ends with the parents' verdict, and Enter starts the next" {
-  var app = App.new(1), session = ui.Session.new((80, 24))
+  var app = at_bench(1), session = ui.Session.new((80, 24))
   text = play_game(edit session, edit app, "2")
   expect text.contains("Gophers  4 - 2  Elks") and text.contains("Final")
   expect text.contains("Maya  ■■■■■■■■■■■■■·· 12:51  +1  +4")
@@ -90,7 +99,7 @@ test "a game ends with the parents' verdict, and Enter starts the next" {
 }
 
 test "five games end with the season's score, and n starts another season" {
-  var app = App.new(1), session = ui.Session.new((80, 24)), text = Text()
+  var app = at_bench(1), session = ui.Session.new((80, 24)), text = Text()
   for _ in 0..5 {
     _ = play_game(edit session, edit app, "1")
     text = press(edit session, edit app, "\r")
@@ -105,8 +114,35 @@ test "five games end with the season's score, and n starts another season" {
   expect app.season.game.team.seconds_this_season == 0
 }
 
+test "the program opens with the rules, and ? brings them back" {
+  var app = App.new(1), session = ui.Session.new((80, 24))
+  rules = screen(edit session, edit app)
+  expect rules.contains("less 1 for each child under 5:30") and not rules.contains("…")
+  expect press(edit session, edit app, "\r").contains("Owed a turn")
+  expect press(edit session, edit app, "?") == rules
+}
+
+test "q asks before it throws a season away" {
+  var app = at_bench(1), session = ui.Session.new((80, 24))
+  expect press(edit session, edit app, "1 q").contains("Leave the rink?")
+  expect not press(edit session, edit app, "n").contains("Leave the rink?")
+  expect not session.has_quit()
+  _ = press(edit session, edit app, "qy")
+  expect session.has_quit()
+}
+
+test "any keys, at any pace, leave a screen on which nothing is cut off" (seed: Int) {
+  var app = App.new(seed), session = ui.Session.new((80, 24)), rng = random.new(seed)
+  for _ in 0..200 {
+    session.advance(100ms * rng.below(12))
+    key = rng.choice(["1 ", "2 ", "3 ", "1", "2", "3", " ", "\r", "\r", "?", "qn", "x", ""]) else ""
+    text = press(edit session, edit app, key)
+    expect not text.contains("…") and text.lines()[23].contains("q quit")
+  }
+}
+
 test "a screen of any size shows the game, or asks for more room" (columns: u8, rows: u8) {
-  var app = App.new(1), session = ui.Session.new((Int(columns), Int(rows)))
+  var app = at_bench(1), session = ui.Session.new((Int(columns), Int(rows)))
   text = screen(edit session, edit app)
   expect text.contains("Your bench") == (columns >= 80 and rows >= 24)
   if 20 <= columns < 80 and rows >= 5 { expect text.contains("Please") }

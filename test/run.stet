@@ -25,12 +25,22 @@ fn main() {
     input_permit: exec.any_input(),
   }
 
-  // To pass arguments, write "{program} ARG" in place of `program`.
   :started(child) = exec.start(program, options) else panic("it didn't start")
   terminal = Exec.stream(child, :input) else panic("it has no terminal")
   var screen = tui.Pane.new(80, 24, 0)
-  wait_for(terminal, edit screen, "Gophers")
+  wait_for(terminal, edit screen, "go to the bench")
+  terminal.add("\r".bytes)
+  wait_for(terminal, edit screen, "Owed a turn")
+
+  // The clock runs by itself, and Space skips the rest of the shift.
+  terminal.add("1".bytes)
+  wait_for(terminal, edit screen, "1st period  4:")
+  terminal.add(" ".bytes)
+  wait_for(terminal, edit screen, "Last shift")
+
   terminal.add("q".bytes)
+  wait_for(terminal, edit screen, "Leave the rink?")
+  terminal.add("y".bytes)
 
   // Read to the end, since it can't end while the terminal's buffer is full.
   while tasks.limit_waits(10s, () => terminal.next()) is not none {}
