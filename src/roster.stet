@@ -1,5 +1,4 @@
 // The Coteau Gophers, as they arrive in the fall.
-import arrays
 import ./child { Child, Skills }
 
 pub const team_size = 11
@@ -24,9 +23,13 @@ table Player | first_name: Str | attack: child.Rating | defence: child.Rating {
 pub fn ids() -> List<ChildId> { List.filled_by(team_size, id => ChildId(id)) }
 
 pub fn children() -> [Child; team_size] {
-  arrays.map(Player.all, player => {
-    Child.new(player.first_name, Skills { attack: player.attack, defence: player.defence })
-  })
+  var team = [Player.maya.as_child(); team_size]
+  for id, player in Player.all { team[id] = player.as_child() }
+  team
+}
+
+fn Player.as_child(self) -> Child {
+  Child.new(@first_name, Skills { attack: @attack, defence: @defence })
 }
 
 test "no two children share an initial" {

@@ -1,9 +1,9 @@
 // A season: one game against each rival, with the same children throughout.
-import arrays
 import random
 import ./friends { Friendships }
 import ./game { Game }
 import ./rivals { Rival }
+import ./roster { team_size }
 import ./scoring { Report }
 import ./team { Team }
 
@@ -43,11 +43,13 @@ pub fn Season.start_next_game(edit self) {
 
 // How the current game has gone so far.
 pub fn Season.report(self) -> Report {
+  var seconds: [Size; team_size] = [0; team_size]
+  for id, child in @game.team.children { seconds[id] = child.seconds_today }
   Report {
     rival: @game.rival,
     goals_for: @game.goals_for,
     goals_against: @game.goals_against,
-    seconds: arrays.map(@game.team.children, each => each.seconds_today),
+    seconds,
   }
 }
 

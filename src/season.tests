@@ -1,6 +1,5 @@
 import ./coaches { Coach, play_season }
 import ./offers { Offer }
-import ./roster
 
 // The spec's rules for a whistle, from its words.
 fn check_whistle(game: Game, three: [Offer; 3]) {
