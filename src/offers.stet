@@ -24,9 +24,15 @@ pub fn make(
 ) -> [Offer; 3] {
   claim are_fair(result, team, available)
 
+  // Each count breaks ties in the other. At the opening faceoff, everyone is level for today.
+  children = team.children
   var most_owed: List<ChildId> = []
-  most_owed.push_unique(least(available, id => team.children[id].seconds_this_season))
-  most_owed.push_unique(least(available, id => team.children[id].seconds_today))
+  most_owed.push_unique(
+    least(available, id => (children[id].seconds_this_season, children[id].seconds_today))
+  )
+  most_owed.push_unique(
+    least(available, id => (children[id].seconds_today, children[id].seconds_this_season))
+  )
 
   bench = Bench { team, friendships, available }
   first = bench.fill(:owed, most_owed, [], edit rng)
@@ -59,7 +65,7 @@ spec fn differ(a: [ChildId], b: [ChildId]) -> Bool {
   any id in a { not b.has(id) }
 }
 
-fn least(available: [ChildId], seconds: fn(ChildId) -> Int) -> ChildId {
+fn least(available: [ChildId], seconds: fn(ChildId) -> (Int, Int)) -> ChildId {
   available.min_by(seconds) else panic("at least eight children can always go on")
 }
 

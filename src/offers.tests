@@ -29,6 +29,13 @@ test "one group has both the least for the season and the least today" (seed: In
   expect line.has(10) and line.has(0)
 }
 
+test "a child who has had plenty isn't owed a turn just because a game is starting" (seed: Int) {
+  var team = Team.new()
+  play(edit team, [0, 1, 2, 3, 4], 900)
+  team.start_game()
+  expect offers_for(team, roster.ids(), false, seed)[0].line.all(id => id >= 5)
+}
+
 test "with three away, the other eight still make three different groups" (
   seed: Int,
   is_leading: Bool,

@@ -105,11 +105,11 @@ test "five games end with the season's score, and n starts another season" {
     text = press(edit session, edit app, "\r")
   }
 
-  expect text.contains("Pip   ■■■■■■········ 34:20  10 → 37  10 → 37")
-  expect text.contains("Badgers   5-1      10     5") and text.contains("Pip gets the ribbon")
-  expect text.contains("15 of 50   Won 1, lost 3 and tied 1.")
-  expect text.contains("49 of 50   25 from the games, and 24 for a gap of 0:54.")
-  expect text.contains("Your season: 64 of 100") and text.contains("Everybody got a shift")
+  expect text.contains("Pip   ■■■■■■········ 34:19  10 → 37  10 → 37")
+  expect text.contains("Badgers   6-6       5     5") and text.contains("Pip gets the ribbon")
+  expect text.contains("10 of 50   Won 0, lost 3 and tied 2.")
+  expect text.contains("48 of 50   25 from the games, and 23 for a gap of 1:56.")
+  expect text.contains("Your season: 58 of 100") and text.contains("Everybody got a shift")
   expect press(edit session, edit app, "n").contains("Game 1 of 5")
   expect app.season.game.team.seconds_this_season == 0
 }
