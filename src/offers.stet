@@ -65,6 +65,12 @@ spec fn differ(a: [ChildId], b: [ChildId]) -> Bool {
   any id in a { not b.has(id) }
 }
 
+spec fn are_distinct(ids: [ChildId]) -> Bool {
+  every i in 0..ids.size {
+    every j in 0..i { ids[i] != ids[j] }
+  }
+}
+
 fn least(available: [ChildId], seconds: fn(ChildId) -> (Int, Int)) -> ChildId {
   available.min_by(seconds) else panic("at least eight children can always go on")
 }
@@ -74,7 +80,7 @@ type Bench { team: read Team, friendships: read Friendships, available: [ChildId
 // Adds the children who best suit the plan to `chosen`, one at a time, until there are five. It
 // passes over a child who would complete one of the lines that are `taken`.
 fn Bench.fill(self, plan: Plan, chosen: [ChildId], taken: [Line], edit rng: Rng) -> Offer {
-  require chosen.size < line_size
+  proved require chosen.size < line_size and are_distinct(chosen)
   claim every id in chosen { result.line.has(id) }
   claim every id in result.line { chosen.has(id) or @available.has(id) }
   claim every other in taken { differ(other, result.line) }
@@ -84,6 +90,9 @@ fn Bench.fill(self, plan: Plan, chosen: [ChildId], taken: [Line], edit rng: Rng)
 
   var line = copy chosen
   while line.size < line_size {
+    // So the check in `Line(line)` never fails.
+    invariant line.size <= line_size and are_distinct(line)
+
     best = @available
       .filter(id => not line.has(id) and not taken.any(other => completes(id, line, other)))
       .max_by(
