@@ -40,10 +40,18 @@ fn child_row(game: Game, id: ChildId) -> List<Run> {
   skills = child.skills()
   mishap = game.absences.mishap_of(id)
   is_least = has_played_least(game, id)
+  is_on_ice = game.phase is :playing(line) and line.has(id)
+  name_style = if is_on_ice {
+    look.accent
+  } else if mishap is none {
+    look.plain
+  } else {
+    look.faint
+  }
 
   var runs = [
     run(if is_least { "▸ " } else { "  " }, look.worrying),
-    run(child.name.pad_end(5), if mishap is none { look.plain } else { look.faint }),
+    run(child.name.pad_end(5), name_style),
     run(" {"{skills.attack}".pad_start(3)} {"{skills.defence}".pad_start(3)} "),
   ] + look.tiredness_bar(child)
   runs.push(run(" "))

@@ -14,8 +14,6 @@ pub fn cards(game: Game, three: [Offer; 3]) {
 }
 
 fn card(game: Game, offer: Offer, key: Int) {
-  ours = game.strength_of(offer.line)
-  theirs = game.opposition()
   ui.panel(
     "{key}  {offer.plan.title}",
     width: :fill,
@@ -23,14 +21,21 @@ fn card(game: Game, offer: Offer, key: Int) {
     border_style: look.accent,
     () => {
       for id in offer.line.sorted() { look.row(skater_row(game, offer.line, id)) }
-      look.row([
-        run("Att {ours.attack} ", look.strong),
-        edge(ours.edge_over(theirs)),
-        run(" Def {ours.defence} ", look.strong),
-        edge(-theirs.edge_over(ours)),
-      ])
+      look.row(matchup(game, offer.line))
     },
   )
+}
+
+// How a line measures up to the opponents right now.
+pub fn matchup(game: Game, line: Line) -> List<Run> {
+  ours = game.strength_of(line)
+  theirs = game.opposition()
+  [
+    run("Att {ours.attack} ", look.strong),
+    edge(ours.edge_over(theirs)),
+    run(" Def {ours.defence} ", look.strong),
+    edge(-theirs.edge_over(ours)),
+  ]
 }
 
 fn skater_row(game: Game, line: Line, id: ChildId) -> List<Run> {

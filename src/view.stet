@@ -91,11 +91,16 @@ fn choose_group(edit app: App, three: [Offer; 3]) {
 
 fn watch_shift(edit app: App, line: Line) {
   rink_view.rink(app.season.game, line)
+  is_playing = app.season.game.phase is :playing(_)
+  if is_playing {
+    look.row(offers_view.matchup(app.season.game, line), :center)
+  }
+
   ui.spacer()
   keys([("Space", "skip to the whistle")])
 
   if app.is_confirming_quit { return }
-  if app.season.game.phase is :playing(_) {
+  if is_playing {
     if ui.every("second", second_of_play) { app.season.game.play_second() }
   } else if ui.after("whistle", pause_at_whistle) {
     app.on_rink = none

@@ -62,6 +62,13 @@ test "a shift that's watched ends as it would if it were skipped" (seed: Int) {
   expect text == expected
 }
 
+test "a line's strength can be seen to fade during a long shift" {
+  var app = at_bench(1), session = ui.Session.new((80, 24))
+  expect press(edit session, edit app, "1").lines()[22].contains("Att 61")
+  for _ in 0..100 { app.season.game.play_second() }
+  expect screen(edit session, edit app).lines()[22].contains("Att 47")
+}
+
 test "a number that's pressed during a shift picks nothing" {
   var app = at_bench(1), session = ui.Session.new((80, 24))
   before = press(edit session, edit app, "1")
