@@ -4,7 +4,8 @@
 - **Who plays goal?** The spec counts only skaters. All eleven children skate, and the league lends
   each team a goalie, who isn't yours to coach.
 - **Least ice time over what span?** It could be the season or today's game, so both hold: one group
-  has the child with the least for the season and the child with the least today.
+  has the child with the least for the season and the child with the least today. If several children
+  tie for the least, it has at least one of them.
 - **What makes a child unavailable?** A small mishap, such as a broken lace, that lasts a few
   whistles. Nobody misses a whole game, and the team is never short-handed.
 
@@ -15,3 +16,22 @@
 4. A child improves only through minutes on the ice, and never gets worse by playing.
 5. Every whistle offers three different groups, each of five different children who can go on.
 6. The five I pick are the five who get the time, until the next whistle.
+
+## Other rules that a player would notice
+- A game is three periods of five minutes. A tie stands.
+- Play stops for a goal, a covered puck, the referee or the buzzer. Only the buzzer can end a shift
+  in under 8 seconds, and only the buzzer limits how long one runs.
+- A child is exhausted after 3:20 on the ice, and then plays at half their skill. The bench takes
+  tiredness off 2.4 times as fast as the ice puts it on.
+- An intermission is worth 40 seconds of rest, and every game starts with everyone fresh.
+- Children learn as they play, and those furthest behind learn fastest.
+- A group's attack and defence are its children's average, plus 3 for each pair of friends in it.
+- The season starts with five random pairs of friends. A scorer and the child who passed become
+  friends, if each has fewer than two.
+- A mishap lasts one to three whistles, and at most three children are away at once. Time missed
+  that way still counts against fairness, so it has to be made up.
+- The second group is picked to attack, or to defend if the Gophers are ahead. The third is built
+  around friends.
+- Each rival is stronger than the last. They change lines at every whistle, and never tire.
+- No game, and no season, scores below 0 for fairness.
+- The clock stops while the help or the question about quitting is open, or the window is too small.

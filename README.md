@@ -1,4 +1,65 @@
 # Everybody Gets a Shift
 
-A youth hockey game for the terminal. You choose who goes on at every whistle, and try to win while
-giving each of eleven children a fair share of the ice.
+A youth hockey game for the terminal. You coach eleven children at a prairie rink, and you've
+promised their parents equal time on the ice. At each whistle you send out one of three groups,
+without knowing how long they'll be out there. Five games take about a quarter of an hour.
+
+```
+╭ 1  Owed a turn ────────╮╭ 2  Go for a goal ───────╮╭ 3  Pals ────────────────╮
+│ Lucie ·····  0:00 ♥N   ││ Maya  ■····  0:21       ││ Maya  ■····  0:21 ♥Y    │
+│ Noah  ·····  0:00 ♥L   ││ Owen  ■····  0:21       ││ Lucie ·····  0:00       │
+│ Wren  ·····  0:00      ││ Kiran ■····  0:21       ││ Yuri  ·····  0:00 ♥M    │
+│ Ines  ·····  0:00 ♥P   ││ Dez   ■····  0:21       ││ Ines  ·····  0:00 ♥P    │
+│ Pip   ·····  0:00 ♥I   ││ Noah  ·····  0:00       ││ Pip   ·····  0:00 ♥I    │
+│ Att 34 +10  Def 37 -21 ││ Att 60 +36  Def 43 -15  ││ Att 36 +12  Def 44 -14  │
+╰────────────────────────╯╰─────────────────────────╯╰─────────────────────────╯
+```
+
+A card shows each child's tiredness, time today and friends in the group, and how the group measures
+up to the opponents coming out.
+
+## Playing
+Build it with `stet build`, and run it in a terminal of at least 80 by 24:
+
+    tmp/main             # a new season
+    tmp/main --seed 5    # the same season each time, given the same picks
+
+`1`, `2` or `3` sends a group out, Space skips to the whistle, Enter moves on, `?` shows the help and
+`q` quits. Nothing is saved.
+
+A season is worth 100 points:
+- **50 for winning:** 10 for a win, and 5 for a tie.
+- **25 for fair games:** 5 a game, less 1 for each child who plays under 5:30. An even share is 6:49.
+- **25 for an even season,** less 1 for each full 40 seconds between the children who have played
+  most and least.
+
+## What's proved
+- The skaters' recorded seconds total five times the seconds played, today and over the season.
+- At every whistle, the first group includes an available child with the least ice time this season,
+  and one with the least today.
+- The three groups differ, and each is five different children who can go on.
+- Until the whistle, each second goes to the five who were picked, and to nobody else.
+- Resting never makes a child more tired: on the bench, at an intermission or between games.
+- A child's skills change only with time on the ice, and more time never lowers them. (Tiredness
+  does hold a child below their skills until they've rested.)
+
+## What's only tested
+- That there are always enough children to make three groups. The game would stop with an error if
+  there weren't.
+- The play on the ice, mishaps, friendships and the points.
+- That the screen shows the right figures, and that each key does what it says.
+- That the choices matter. Over forty seasons, a coach who weighs the matchup, the score and the time
+  owed does better than one who picks at random, always the strongest, or always the first group.
+
+## The files in src/
+| File | What it's for |
+|-|-|
+| child, roster, team | Tiredness and growth, the eleven children, and the record of ice time |
+| friends, mishaps | Who is friends with whom, and who can't go on |
+| offers | The three groups at a whistle |
+| rivals, strength, play | The opponents, how good a line is, and the puck |
+| game, season, scoring | One game, five of them, and the points |
+| app, view, main | The interface's state, its keys, and the terminal |
+| look, the `_view` files | Shared styles, and each part of the screen |
+| commentary, parents | The play-by-play, and what's said in the lobby |
+| coaches.tests | Coaches with fixed habits, for tests that play whole seasons |
