@@ -79,7 +79,7 @@ fn has_played_least(game: Game, id: ChildId) -> Bool {
 
 pub fn opponents(game: Game) {
   theirs = game.opposition()
-  title = if game.phase is :playing(_) { "on the ice" } else { "coming out" }
+  title = if game.phase is :choosing(_) { "coming out" } else { "on the ice" }
   ui.panel("{game.rival.nickname} {title}", padding: (1, 0), () => {
     ui.label(game.unit.title, style: look.strong)
     ui.label(game.unit.advice, style: look.faint)

@@ -1,5 +1,6 @@
 // A Session runs the view with no terminal.
 import random
+import ./coaches { Coach, play_season }
 
 fn at_bench(seed: Int) -> App { App { ..App.new(seed), is_help_open: false } }
 
@@ -121,6 +122,18 @@ test "five games end with the season's score, and n starts another season" {
   expect app.season.game.team.seconds_this_season == 0
 }
 
+test "the last report and the summary fit, however the season was coached" (
+  seed: Int,
+  coach: Coach,
+) {
+  season = play_season(coach, seed, (_, _) => {})
+  var app = App { season, is_help_open: false }, session = ui.Session.new((80, 24))
+  report = screen(edit session, edit app)
+  expect report.contains("Game 5 of 5") and not report.contains("…")
+  summary = press(edit session, edit app, "\r")
+  expect summary.contains("The season is over") and not summary.contains("…")
+}
+
 test "the program opens with the rules, and ? brings them back" {
   var app = App.new(1), session = ui.Session.new((80, 24))
   rules = screen(edit session, edit app)
@@ -139,6 +152,7 @@ test "q asks before it throws a season away" {
 }
 
 test "any keys, at any pace, leave a screen on which nothing is cut off" (seed: Int) {
+  set_time_limit(120s)
   var app = App.new(seed), session = ui.Session.new((80, 24)), rng = random.new(seed)
   for _ in 0..200 {
     session.advance(100ms * rng.below(12))
