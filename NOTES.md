@@ -4,8 +4,8 @@
 - **Who plays goal?** The spec counts only skaters. All eleven children skate, and the league lends
   each team a goalie, who isn't yours to coach.
 - **Least ice time over what span?** It could be the season or today's game, so both hold: one group
-  has the child with the least for the season and the child with the least today. If several children
-  tie for the least, it has at least one of them.
+  has the child with the least for the season and the child with the least today. If several
+  children tie for the least, it has at least one of them.
 - **What makes a child unavailable?** A small mishap, such as a broken lace, that lasts a few
   whistles. Nobody misses a whole game, and the team is never short-handed.
 

@@ -2,7 +2,7 @@
 
 A youth hockey game for the terminal. You coach eleven children at a prairie rink, and you've
 promised their parents equal time on the ice. At each whistle you send out one of three groups,
-without knowing how long they'll be out there. Five games take about a quarter of an hour.
+without knowing how long they'll be out there. Five games take about twenty minutes.
 
 ```
 ╭ 1  Owed a turn ────────╮╭ 2  Go for a goal ───────╮╭ 3  Pals ────────────────╮
@@ -24,12 +24,12 @@ Build it with `stet build`, and run it in a terminal of at least 80 by 24:
     tmp/main             # a new season
     tmp/main --seed 5    # the same season each time, given the same picks
 
-`1`, `2` or `3` sends a group out, Space skips to the whistle, Enter moves on, `?` shows the help and
-`q` quits. Nothing is saved.
+`1`, `2` or `3` sends a group out, Space skips to the whistle, Enter moves on, `?` shows the help
+and `q` quits. Nothing is saved.
 
 A season is worth 100 points:
 - **50 for winning:** 10 for a win, and 5 for a tie.
-- **25 for fair games:** 5 a game, less 1 for each child who plays under 5:30. An even share is 6:49.
+- **25 for fair games:** 5 a game, less 1 for each child under 5:30. An even share is 6:49.
 - **25 for an even season,** less 1 for each full 40 seconds between the children who have played
   most and least.
 
@@ -48,8 +48,8 @@ A season is worth 100 points:
   there weren't.
 - The play on the ice, mishaps, friendships and the points.
 - That the screen shows the right figures, and that each key does what it says.
-- That the choices matter. Over forty seasons, a coach who weighs the matchup, the score and the time
-  owed does better than one who picks at random, always the strongest, or always the first group.
+- That the choices matter. Over forty seasons, a coach who weighs the matchup, the score and the
+  time owed beats one who picks at random, always the strongest, or always the first group.
 
 ## The files in src/
 | File | What it's for |
