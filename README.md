@@ -38,7 +38,8 @@ A season is worth 100 points:
 - At every whistle, the first group includes an available child with the least ice time this season,
   and one with the least today.
 - The three groups differ, and each is five different children who can go on.
-- Until the whistle, each second goes to the five who were picked, and to nobody else.
+- Until the whistle, each second goes to the five who were picked, and to nobody else. That holds
+  for skipping to the whistle too, and a skip always ends with play stopped.
 - Resting never makes a child more tired: on the bench, at an intermission or between games.
 - A child's skills change only with time on the ice, and more time never lowers them. (Tiredness
   does hold a child below their skills until they've rested.)

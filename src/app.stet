@@ -1,5 +1,5 @@
 // The state of the interface. This module knows nothing about the screen.
-import ./game { Choice }
+import ./game { Choice, has_finished_shift }
 import ./season { Season }
 import ./team { Line }
 
@@ -18,12 +18,20 @@ pub data App {
 pub fn App.new(seed: Int) -> App { App { season: Season.new(seed) } }
 
 pub fn App.pick(edit self, choice: Choice) {
+  // The five who are shown on the rink are the five who were picked, and who'll get the time.
+  claim (old @season).game.phase is :choosing(three)
+    and @season.game.phase == :playing(three[choice].line)
+    and @on_rink == three[choice].line
+  claim @season.game.team == (old @season).game.team
+
   @season.game.pick(choice)
   :playing(line) = @season.game.phase else panic("a pick starts a shift")
   @on_rink = line
 }
 
 pub fn App.skip_to_whistle(edit self) {
+  claim has_finished_shift((old @season).game, @season.game)
+
   @season.game.finish_shift()
   @on_rink = none
 }

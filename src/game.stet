@@ -7,7 +7,7 @@ import ./play { Call, Puck }
 import ./rivals { Rival, Unit }
 import ./roster { ChildId, team_size }
 import ./strength { Strength }
-import ./team { Line, Team, has_played_a_second, has_rested }
+import ./team { Line, Team, has_played_a_second, has_played_shift, has_rested }
 
 pub const period_seconds = 300
 pub const game_seconds = 3 * period_seconds
@@ -122,8 +122,34 @@ pub fn Game.play_second(edit self) {
   }
 }
 
+// Plays on to the next whistle. If play has already stopped, it does nothing.
 pub fn Game.finish_shift(edit self) {
-  while @phase is :playing(_) { @play_second() }
+  claim has_finished_shift(old self, self)
+  claim terminates
+
+  while @phase is :playing(_) {
+    invariant is_mid_shift(old self, self) or has_finished_shift(old self, self)
+    decreases game_seconds - @team.seconds_today
+
+    @play_second()
+  }
+}
+
+spec fn is_mid_shift(was: Game, now: Game) -> Bool {
+  was.phase is :playing(picked)
+    and now.phase == was.phase
+    and has_played_shift(was.team, picked, now.team)
+}
+
+// Play has stopped, and the five who were picked got all of the time that it took.
+pub spec fn has_finished_shift(was: Game, now: Game) -> Bool {
+  if was.phase is :playing(picked) {
+    now.phase is not :playing(_)
+      and now.team.seconds_today > was.team.seconds_today
+      and has_played_shift(was.team, picked, now.team)
+  } else {
+    now.team == was.team and now.phase == was.phase
+  }
 }
 
 pub fn Game.strength_of(self, line: Line) -> Strength { strength.of(line, @team, @friendships) }

@@ -60,11 +60,25 @@ pub fn Team.start_game(edit self) {
   @seconds_today = 0
 }
 
-pub spec fn has_played_a_second(was: Child, now: Child) -> Bool {
-  now.seconds_today == was.seconds_today + 1
-    and now.seconds_this_season == was.seconds_this_season + 1
+// Each child in `line` was credited with every second that went by, and the others only rested.
+pub spec fn has_played_shift(was: Team, line: Line, now: Team) -> Bool {
+  seconds = now.seconds_today - was.seconds_today
+  seconds >= 0 and every id in 0..team_size {
+    if line.has(id) {
+      has_played(was.children[id], seconds, now.children[id])
+    } else {
+      has_rested(was.children[id], now.children[id])
+    }
+  }
+}
+
+spec fn has_played(was: Child, seconds: Int, now: Child) -> Bool {
+  now.seconds_today == was.seconds_today + seconds
+    and now.seconds_this_season == was.seconds_this_season + seconds
     and now.talent == was.talent
 }
+
+pub spec fn has_played_a_second(was: Child, now: Child) -> Bool { has_played(was, 1, now) }
 
 // The child is no more tired, has been credited with no ice time, and so has learned nothing.
 pub spec fn has_rested(was: Child, now: Child) -> Bool {
