@@ -37,7 +37,8 @@ A season is worth 100 points:
 - The skaters' recorded seconds total five times the seconds played, today and over the season.
 - At every whistle, the first group includes an available child with the least ice time this season,
   and one with the least today.
-- The three groups differ, and each is five different children who can go on.
+- Three groups can always be made, since at least eight children can always go on. They differ, and
+  each is five different children who can go on.
 - Until the whistle, each second goes to the five who were picked, and to nobody else. That holds
   for skipping to the whistle too, and a skip always ends with play stopped.
 - Resting never makes a child more tired: on the bench, at an intermission or between games.
@@ -45,8 +46,6 @@ A season is worth 100 points:
   does hold a child below their skills until they've rested.)
 
 ## What's only tested
-- That there are always enough children to make three groups. The game would stop with an error if
-  there weren't.
 - The play on the ice, mishaps, friendships and the points.
 - That the screen shows the right figures, and that each key does what it says.
 - That the choices matter. Over forty seasons, a coach who weighs the matchup, the score and the

@@ -58,6 +58,7 @@ pub fn Game.new(
   take friendships: Friendships,
   take rng: Rng,
 ) -> Game {
+  claim never panics  // So there are always three groups for the opening faceoff.
   claim result.phase is :choosing(_)
   claim every id in 0..team_size {
     result.team.children[id].skills() == (old team).children[id].skills()
@@ -189,6 +190,8 @@ fn Game.celebrate(edit self, scorer: ChildId, passer: ChildId?) {
 
 fn Game.change_lines(edit self) {
   require @phase is :playing(_)
+  claim never panics  // So there are always three groups, whoever is away.
+  claim @phase is :choosing(_)
 
   if @absences.pass_whistle(edit @rng) is some(absence) {
     @events.push(:mishap(absence.id, absence.mishap))

@@ -30,6 +30,13 @@ pub fn Absences.mishap_of(self, id: ChildId) -> Mishap? {
 // The children who can go on.
 pub fn Absences.available(self) -> List<ChildId> {
   claim every id in 0..team_size { result.has(id) == (@mishap_of(id) is none) }
+  claim result.size >= 8 and result.all_distinct(id => id)
+
+  // Each child who's missing has an absence of their own, so at most three are.
+  spec missing = roster.ids().filter(id => @mishap_of(id) is not none)
+  proof pigeonhole(missing, id => id, @away.map(absence => absence.id))
+  prove missing.size <= 3
+  prove missing.size + roster.ids().count(id => @mishap_of(id) is none) == team_size
 
   roster.ids().filter(id => @mishap_of(id) is none)
 }

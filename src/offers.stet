@@ -22,7 +22,10 @@ pub fn make(
   is_leading: Bool,
   edit rng: Rng,
 ) -> [Offer; 3] {
+  proved require are_enough(available)
   claim are_fair(result, team, available)
+  claim never panics
+  claim terminates
 
   // Each count breaks ties in the other. At the opening faceoff, everyone is level for today.
   children = team.children
@@ -61,6 +64,8 @@ pub spec fn are_fair(offers: [Offer; 3], team: Team, available: [ChildId]) -> Bo
     and differ(offers[1].line, offers[2].line)
 }
 
+spec fn are_enough(available: [ChildId]) -> Bool { available.size >= 8 and are_distinct(available) }
+
 spec fn differ(a: [ChildId], b: [ChildId]) -> Bool {
   any id in a { not b.has(id) }
 }
@@ -81,6 +86,7 @@ type Bench { team: read Team, friendships: read Friendships, available: [ChildId
 // passes over a child who would complete one of the lines that are `taken`.
 fn Bench.fill(self, plan: Plan, chosen: [ChildId], taken: [Line], edit rng: Rng) -> Offer {
   proved require chosen.size < line_size and are_distinct(chosen)
+  proved require are_enough(@available) and taken.size <= 2
   claim every id in chosen { result.line.has(id) }
   claim every id in result.line { chosen.has(id) or @available.has(id) }
   claim every other in taken { differ(other, result.line) }
@@ -93,6 +99,7 @@ fn Bench.fill(self, plan: Plan, chosen: [ChildId], taken: [Line], edit rng: Rng)
     // So the check in `Line(line)` never fails.
     invariant line.size <= line_size and are_distinct(line)
 
+    proof someone_can_be_added(@available, line, taken)
     best = @available
       .filter(id => not line.has(id) and not taken.any(other => completes(id, line, other)))
       .max_by(
@@ -106,6 +113,24 @@ fn Bench.fill(self, plan: Plan, chosen: [ChildId], taken: [Line], edit rng: Rng)
 
 fn completes(id: ChildId, group: [ChildId], line: Line) -> Bool {
   line.all(member => member == id or group.has(member))
+}
+
+// A group that's short rules out its own children, who are at most four, and at most one more for
+// each line that's taken. That leaves at least two of the eight.
+proof fn someone_can_be_added(available: [ChildId], group: [ChildId], taken: [Line]) {
+  require are_enough(available), group.size < line_size, taken.size <= 2
+  claim any id in available {
+    not group.has(id) and every other in taken { not completes(id, group, other) }
+  }
+
+  prove every other in taken {
+    any id in other { not group.has(id) }
+  } by {
+    if every id in other { group.has(id) } { pigeonhole(other, id => id, group) }
+  }
+
+  ruled_out = group + taken.map(other => other.first_where(id => not group.has(id)) else 0)
+  if every id in available { ruled_out.has(id) } { pigeonhole(available, id => id, ruled_out) }
 }
 
 // How well a child suits a plan, on a scale where a hunch is worth up to 100.
