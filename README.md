@@ -39,6 +39,8 @@ A season is worth 100 points:
   and one with the least today.
 - Three groups can always be made, since at least eight children can always go on. They differ, and
   each is five different children who can go on.
+- The second group is the one to hold the lead exactly when the Gophers are ahead. (That its
+  children suit the job is only tested.)
 - Until the whistle, each second goes to the five who were picked, and to nobody else. That holds
   for skipping to the whistle too, and a skip always ends with play stopped.
 - Resting never makes a child more tired: on the bench, at an intermission or between games.

@@ -49,6 +49,10 @@ pub type Game {
   rng: Rng,
 }
   claim if @phase is :choosing(three) { offers.are_fair(three, @team, @absences.available()) }
+  // The second group defends only when the Gophers are ahead, and so attacks in a tie.
+  claim if @phase is :choosing(three) {
+    three[1].plan == if @goals_for > @goals_against { :defend } else { :attack }
+  }
   claim @team.seconds_today <= game_seconds
   claim (@phase is :over) == (@team.seconds_today == game_seconds)
 
@@ -159,6 +163,8 @@ pub fn Game.opposition(self) -> Strength { @rival.strength_of(@unit) }
 
 // Returns whether play has stopped.
 fn Game.move_puck(edit self, line: Line) -> Bool {
+  proved require @phase is :playing(_)
+
   before = copy @puck
   outcome = @puck.advance(@strength_of(line), @opposition(), @shift_seconds, edit @rng)
   carrier = line[before.carrier]
@@ -181,6 +187,8 @@ fn Game.move_puck(edit self, line: Line) -> Bool {
 
 // Setting up a goal is how children become friends.
 fn Game.celebrate(edit self, scorer: ChildId, passer: ChildId?) {
+  proved require @phase is :playing(_)
+
   @goals_for += 1
   @events.push(:goal_for(scorer, passer))
   if passer is some(helper) and @friendships.befriend(scorer, helper) {

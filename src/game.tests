@@ -75,3 +75,39 @@ test "setting up a goal makes a friend" {
 
   expect made > 0
 }
+
+test "an intermission is worth 40 seconds of rest, and no other whistle is worth any" {
+  var still_tired = 0
+  for seed in 0..10 {
+    _ = play_out(seed, (before, line, after) => {
+      is_intermission = after.team.seconds_today is 300 | 600
+      for id, now in after.team.children {
+        var expected = copy before.team.children[id]
+        for _ in before.team.seconds_today..after.team.seconds_today {
+          if line.has(id) { expected.skate() } else { expected.rest(1) }
+        }
+
+        if is_intermission { expected.rest(40) }
+        expect now.tiredness == expected.tiredness
+        if is_intermission and now.tiredness > 0 { still_tired += 1 }
+      }
+    })
+  }
+
+  // Only a child who's still tired afterwards shows that the rest wasn't longer.
+  expect still_tired > 0
+}
+
+test "the second group defends when the Gophers are ahead, and attacks when they're tied or behind" {
+  var leads_seen = Set<Int>()
+  for seed in 0..10 {
+    _ = play_out(seed, (before, _, _) => {
+      :choosing(three) = before.phase else panic("a shift starts with a choice")
+      lead = before.goals_for - before.goals_against
+      expect three[1].plan == if lead >= 1 { :defend } else { :attack }
+      if before.goals_for > 0 { leads_seen.add(lead) }
+    })
+  }
+
+  expect [-1, 0, 1].all(lead => leads_seen.has(lead))
+}

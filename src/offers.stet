@@ -24,6 +24,7 @@ pub fn make(
 ) -> [Offer; 3] {
   proved require are_enough(available)
   claim are_fair(result, team, available)
+  claim result[1].plan == if is_leading { :defend } else { :attack }
   claim never panics
   claim terminates
 
@@ -87,6 +88,7 @@ type Bench { team: read Team, friendships: read Friendships, available: [ChildId
 fn Bench.fill(self, plan: Plan, chosen: [ChildId], taken: [Line], edit rng: Rng) -> Offer {
   proved require chosen.size < line_size and are_distinct(chosen)
   proved require are_enough(@available) and taken.size <= 2
+  claim result.plan == plan
   claim every id in chosen { result.line.has(id) }
   claim every id in result.line { chosen.has(id) or @available.has(id) }
   claim every other in taken { differ(other, result.line) }
