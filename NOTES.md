@@ -27,11 +27,11 @@
 - Children learn as they play, and those furthest behind learn fastest.
 - A group's attack and defence are its children's average, plus 3 for each pair of friends in it.
 - The season starts with five random pairs of friends. A scorer and the child who passed become
-  friends, if each has fewer than two.
+  friends, if each has fewer than two. A friendship lasts for the rest of the season.
 - A mishap lasts one to three whistles, and at most three children are away at once. Time missed
   that way still counts against fairness, so it has to be made up.
-- The second group is picked to attack, or to defend if the Gophers are ahead. The third is built
-  around friends.
+- The second group is picked to defend if the Gophers are ahead, and to attack if they're tied or
+  behind. The third is built around friends.
 - Each rival is stronger than the last. They change lines at every whistle, and never tire.
 - No game, and no season, scores below 0 for fairness.
 - The clock stops while the help or the question about quitting is open, or the window is too small.

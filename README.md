@@ -46,6 +46,8 @@ A season is worth 100 points:
 - Resting never makes a child more tired: on the bench, at an intermission or between games.
 - A child's skills change only with time on the ice, and more time never lowers them. (Tiredness
   does hold a child below their skills until they've rested.)
+- Every game after the first starts at 0-0, with everyone fresh, and with the friendships that the
+  last one ended with.
 
 ## What's only tested
 - The play on the ice, mishaps, friendships and the points.

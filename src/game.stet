@@ -7,7 +7,7 @@ import ./play { Call, Puck }
 import ./rivals { Rival, Unit }
 import ./roster { ChildId, team_size }
 import ./strength { Strength }
-import ./team { Line, Team, has_played_a_second, has_played_shift, has_rested }
+import ./team { Line, Team, has_had_a_week_off, has_played_a_second, has_played_shift, has_rested }
 
 pub const period_seconds = 300
 pub const game_seconds = 3 * period_seconds
@@ -63,10 +63,13 @@ pub fn Game.new(
   take rng: Rng,
 ) -> Game {
   claim never panics  // So there are always three groups for the opening faceoff.
-  claim result.phase is :choosing(_)
+  claim result.phase is :choosing(_) and result.goals_for == 0 and result.goals_against == 0
+  claim result.friendships == old friendships
   claim every id in 0..team_size {
     result.team.children[id].skills() == (old team).children[id].skills()
   }
+
+  claim has_had_a_week_off(old team, result.team)
 
   team.start_game()
   absences = Absences.new()
@@ -78,6 +81,9 @@ pub fn Game.new(
 
 // Starts the following week's game, with the same children and friendships.
 pub fn Game.next(self, rival: Rival) -> Game {
+  claim result.phase is :choosing(_) and result.goals_for == 0 and result.goals_against == 0
+  claim result.friendships == @friendships and has_had_a_week_off(@team, result.team)
+
   Game.new(rival, copy @team, copy @friendships, @rng)
 }
 

@@ -111,3 +111,20 @@ test "the second group defends when the Gophers are ahead, and attacks when they
 
   expect [-1, 0, 1].all(lead => leads_seen.has(lead))
 }
+
+test "a scorer and the passer become friends if each has room, and no other friendship changes" (
+  seed: Int,
+) {
+  _ = play_out(seed, (before, _, after) => {
+    var expected = roster.ids().map(id => Set.of(before.friendships.of(id)))
+    for event in after.events {
+      :goal_for(scorer, some(passer)) = event else continue
+      if expected[scorer].size < 2 and expected[passer].size < 2 {
+        expected[scorer].add(passer)
+        expected[passer].add(scorer)
+      }
+    }
+
+    expect roster.ids().map(id => Set.of(after.friendships.of(id))) == expected
+  })
+}

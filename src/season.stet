@@ -5,7 +5,7 @@ import ./game { Game }
 import ./rivals { Rival }
 import ./roster { team_size }
 import ./scoring { Report }
-import ./team { Team }
+import ./team { Team, has_had_a_week_off }
 
 pub const game_count = Rival.all.size
 
@@ -35,6 +35,11 @@ pub fn Season.start_next_game(edit self) {
     now.skills() == (old @game).team.children[id].skills()
       and now.seconds_this_season == (old @game).team.children[id].seconds_this_season
   }
+
+  // Everyone comes back fresh, and still friends, to a game that hasn't begun.
+  claim has_had_a_week_off((old @game).team, @game.team)
+  claim @game.friendships == (old @game).friendships
+  claim @game.phase is :choosing(_) and @game.goals_for == 0 and @game.goals_against == 0
 
   rival = @next_rival() else panic("the season is over")
   @earlier.push(@report())

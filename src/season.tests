@@ -58,3 +58,20 @@ test "no simple habit does as well as thinking about each whistle" {
   expect thoughtful.total() >= dutiful.total() + 8
   expect dutiful.total() > careless.total() > ruthless.total()
 }
+
+test "a game starts with everyone fresh, and with the friends that they had at the last buzzer" (
+  seed: Int,
+) {
+  var season = Season.new(seed)
+  while season.next_rival() is not none {
+    while season.game.phase is :choosing(_) {
+      season.game.pick(1)
+      season.game.finish_shift()
+    }
+
+    friendships = copy season.game.friendships
+    season.start_next_game()
+    expect season.game.friendships == friendships
+    expect season.game.team.children.all(child => child.tiredness == 0)
+  }
+}

@@ -56,8 +56,20 @@ pub fn Team.start_game(edit self) {
     @children[id].tiredness == 0 and @children[id].skills() == (old @children[id]).skills()
   }
 
+  claim has_had_a_week_off(old self, self)
+
   for edit each in @children { each.start_game() }
   @seconds_today = 0
+}
+
+// Everyone is fresh and has yet to play today, and nothing else about them has changed.
+pub spec fn has_had_a_week_off(was: Team, now: Team) -> Bool {
+  every id in 0..team_size {
+    now.children[id].tiredness == 0
+      and now.children[id].seconds_today == 0
+      and now.children[id].seconds_this_season == was.children[id].seconds_this_season
+      and now.children[id].talent == was.children[id].talent
+  }
 }
 
 // Each child in `line` was credited with every second that went by, and the others only rested.
