@@ -67,3 +67,4 @@ A season is worth 100 points:
 | look, the `_view` files | Shared styles, and each part of the screen |
 | commentary, parents | The play-by-play, and what's said in the lobby |
 | coaches.tests | Coaches with fixed habits, for tests that play whole seasons |
+| screens.tests, stopwatch.tests | Reading the screen back, and a separate count of the ice time to check it by |

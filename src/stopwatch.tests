@@ -1,0 +1,53 @@
+// A parent in the stands, who times every child without looking at the team's books.
+import random
+import ./app { App }
+import ./coaches { Coach }
+import ./roster { ChildId, team_size }
+import ./team { Line }
+
+pub data GameTimes { played: Int = 0, seconds: [Int; team_size] = [0; team_size] }
+
+// The last of the games is today's.
+pub data Stopwatch { games: List<GameTimes> }
+
+pub fn Stopwatch.played_today(self) -> Int { @games[@games.size - 1].played }
+
+pub fn Stopwatch.today(self, id: ChildId) -> Int { @games[@games.size - 1].seconds[id] }
+
+pub fn Stopwatch.season(self, id: ChildId) -> Int { @games.sum(game => game.seconds[id]) }
+
+fn Stopwatch.count_second(edit self, line: Line) {
+  edit game = @games[@games.size - 1]
+  game.played += 1
+  for id in line { game.seconds[id] += 1 }
+}
+
+pub type Scene = whistle | shift(Line) | lobby | summary
+
+// Plays a season, and calls `check` at each whistle, every minute during the shifts, in the lobby
+// after each game, and at the end.
+pub fn follow_season(coach: Coach, seed: Int, check: fn(Scene, App, Stopwatch)) {
+  var app = App { ..App.new(seed), is_help_open: false }, rng = random.stream(seed, 1)
+  var stopwatch = Stopwatch { games: [] }
+  for _ in 0..5 {
+    stopwatch.games.push(GameTimes {})
+    while copy app.season.game.phase is :choosing(three) {
+      check(:whistle, app, stopwatch)
+      choice = coach.choose(app.season.game, three, edit rng)
+      line = three[choice].line
+      app.pick(choice)
+      while app.season.game.phase is :playing(_) {
+        if stopwatch.played_today() % 60 == 59 { check(:shift(line), app, stopwatch) }
+        app.season.game.play_second()
+        stopwatch.count_second(line)
+      }
+
+      app.skip_to_whistle()
+    }
+
+    check(:lobby, app, stopwatch)
+    app.go_on()
+  }
+
+  check(:summary, app, stopwatch)
+}
