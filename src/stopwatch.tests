@@ -5,7 +5,12 @@ import ./coaches { Coach }
 import ./roster { ChildId, team_size }
 import ./team { Line }
 
-pub data GameTimes { played: Int = 0, seconds: [Int; team_size] = [0; team_size] }
+pub data GameTimes {
+  played: Int = 0,
+  seconds: [Int; team_size] = [0; team_size],
+  // The parent notes the score at the final buzzer.
+  goals: (Int, Int) = (0, 0),
+}
 
 // The last of the games is today's.
 pub data Stopwatch { games: List<GameTimes> }
@@ -22,6 +27,24 @@ fn Stopwatch.count_second(edit self, line: Line) {
   for id in line { game.seconds[id] += 1 }
 }
 
+// The points, from README.md's words and not from the scoring module.
+pub fn GameTimes.win_points(self) -> Int { [0, 5, 10][(@goals.0 - @goals.1).sign() + 1] }
+
+pub fn GameTimes.children_short(self) -> Int { @seconds.count(each => each < 5 * 60 + 30) }
+
+pub fn GameTimes.fair_points(self) -> Int { 5 - min(@children_short(), 5) }
+
+pub fn Stopwatch.gap(self) -> Int {
+  var gap = 0
+  for a in roster.ids() {
+    for b in roster.ids() { gap = max(gap, @season(a) - @season(b)) }
+  }
+
+  gap
+}
+
+pub fn Stopwatch.even_points(self) -> Int { 25 - min(@gap() / 40, 25) }
+
 pub type Scene = whistle | shift(Line) | lobby | summary
 
 // Plays a season, and calls `check` at each whistle, every minute during the shifts, in the lobby
@@ -29,7 +52,7 @@ pub type Scene = whistle | shift(Line) | lobby | summary
 pub fn follow_season(coach: Coach, seed: Int, check: fn(Scene, App, Stopwatch)) {
   var app = App { ..App.new(seed), is_help_open: false }, rng = random.stream(seed, 1)
   var stopwatch = Stopwatch { games: [] }
-  for _ in 0..5 {
+  for today in 0..5 {
     stopwatch.games.push(GameTimes {})
     while copy app.season.game.phase is :choosing(three) {
       check(:whistle, app, stopwatch)
@@ -45,6 +68,7 @@ pub fn follow_season(coach: Coach, seed: Int, check: fn(Scene, App, Stopwatch)) 
       app.skip_to_whistle()
     }
 
+    stopwatch.games[today].goals = (app.season.game.goals_for, app.season.game.goals_against)
     check(:lobby, app, stopwatch)
     app.go_on()
   }

@@ -1,0 +1,69 @@
+// These tests hold the screen against a stopwatch all season, so they don't depend on the tuning.
+import ./coaches { Coach }
+import ./rivals { Rival }
+import ./screens { Panel, bar, clock }
+import ./stopwatch { Stopwatch, follow_season }
+
+fn check_children(panel: Panel, game: Game, stopwatch: Stopwatch) {
+  expect panel.rows[0].words() == "Child Ice time Attack Defence"
+  for id, fall in roster.children() {
+    (was, now) = (fall.skills(), game.team.children[id].skills())
+    time = "{bar(stopwatch.season(id), 5 * 900, 14)} {clock(stopwatch.season(id))}"
+    expect panel.rows[id + 1].words()
+      == "{fall.name} {time} {was.attack} → {now.attack} {was.defence} → {now.defence}"
+  }
+}
+
+fn check_games(panel: Panel, stopwatch: Stopwatch) {
+  expect panel.rows[0].words() == "Against Score Win Fair"
+  for i, game in stopwatch.games {
+    points = "{game.win_points()} {game.fair_points()}"
+    expect panel.rows[i + 1].words()
+      == "{Rival.all[i].nickname} {game.goals.0}-{game.goals.1} {points}"
+  }
+}
+
+fn check_awards(panel: Panel, game: Game) {
+  gains = game.team.children.map(
+    each => (each.skills().attack - each.talent.attack)
+      + (each.skills().defence - each.talent.defence)
+  )
+  pairs = roster.ids().sum(id => game.friendships.of(id).size) / 2
+  text = panel.rows.map(row => row.words()).join(" ")
+  expect roster.ids().any(
+    id => gains[id] == gains.max()
+      and text.starts_with("{game.team.children[id].name} gets the ribbon")
+  )
+  expect text.contains("There are {pairs} pairs of friends")
+}
+
+fn check_score(panel: Panel, stopwatch: Stopwatch) {
+  games = stopwatch.games
+  won = games.count(game => game.win_points() == 10)
+  tied = games.count(game => game.win_points() == 5)
+  (in_games, even) = (games.sum(game => game.fair_points()), stopwatch.even_points())
+  score = Score { winning: 10 * won + 5 * tied, fairness: in_games + even }
+  gap = clock(stopwatch.gap())
+
+  expect panel.title == "Your season: {score.winning + score.fairness} of 100"
+  expect panel.rows[0].words()
+    == "Winning {score.winning} of 50 Won {won}, lost {5 - won - tied} and tied {tied}."
+  expect panel.rows[1].words()
+    == "Fairness {score.fairness} of 50 {in_games} from the games, and {even} for a gap of {gap}."
+  expect panel.rows.any(row => row.words() == verdict(score).0)
+}
+
+test "the summary has every child's season, every game, and the points that they add up to" (
+  seed: Int,
+  coach: Coach,
+) {
+  set_time_limit(120s)
+  follow_season(coach, seed, (scene, app, stopwatch) => {
+    if scene is not :summary { return }
+    screen = screens.draw(app)
+    check_children(screen.panel("What the minutes"), app.season.game, stopwatch)
+    check_games(screen.panel("Games"), stopwatch)
+    check_awards(screen.panel("At the windup"), app.season.game)
+    check_score(screen.panel("Your season"), stopwatch)
+  })
+}
