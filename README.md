@@ -43,6 +43,7 @@ A season is worth 100 points:
   children suit the job is only tested.)
 - Until the whistle, each second goes to the five who were picked, and to nobody else. That holds
   for skipping to the whistle too, and a skip always ends with play stopped.
+- Play stops at the end of every period, and nothing else ends a shift in under 8 seconds.
 - Resting never makes a child more tired: on the bench, at an intermission or between games.
 - A child's skills change only with time on the ice, and more time never lowers them. (Tiredness
   does hold a child below their skills until they've rested.)

@@ -91,7 +91,7 @@ pub fn Game.next(self, rival: Rival) -> Game {
 pub fn Game.pick(edit self, choice: Choice) {
   require @phase is :choosing(_)
   claim old @phase is :choosing(three) and @phase == :playing(three[choice].line)
-  claim @team == old @team
+  claim @team == old @team and @shift_seconds == 0
 
   :choosing(three) = @phase else panic("it isn't a whistle")
   @phase = :playing(copy three[choice].line)
@@ -116,6 +116,14 @@ pub fn Game.play_second(edit self) {
 
   // They stay on until there's a whistle.
   claim if @phase is :playing(_) { @phase == old @phase }
+
+  // The buzzer always stops play, and nothing else does in a shift's first seven seconds.
+  claim @shift_seconds == old @shift_seconds + 1
+  claim if @team.seconds_today % 300 == 0 {
+    @phase is not :playing(_)
+  } else {
+    @shift_seconds >= 8 or @phase is :playing(_)
+  }
 
   :playing(line) = copy @phase else panic("play has stopped")
   @shift_seconds += 1

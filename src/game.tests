@@ -128,3 +128,26 @@ test "a scorer and the passer become friends if each has room, and no other frie
     expect roster.ids().map(id => Set.of(after.friendships.of(id))) == expected
   })
 }
+
+fn stops_play(event: Event) -> Bool {
+  event is :goal_for(_, _) | :goal_against | :frozen | :whistle(_) | :buzzer(_)
+}
+
+test "play stops for a goal, a covered puck, the referee or the buzzer, and for nothing else" {
+  var lengths = List<Int>()
+  for seed in 0..40 {
+    var game = new_game(seed)
+    while game.phase is :choosing(_) {
+      game.pick(0)
+      while game.phase is :playing(_) {
+        game.play_second()
+        expect game.events.any(stops_play) == (game.phase is not :playing(_))
+      }
+
+      if game.team.seconds_today % 300 != 0 { lengths.push(game.shift_seconds) }
+    }
+  }
+
+  // Only the buzzer ends a shift in under 8 seconds, and nothing else cuts a long one short.
+  expect lengths.min() == 8 and lengths.any(seconds => seconds > 150)
+}

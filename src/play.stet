@@ -65,6 +65,8 @@ pub fn Puck.advance(
   shift_seconds: Size,
   edit rng: Rng,
 ) -> Outcome {
+  claim if shift_seconds < 8 { result is :play_on }
+
   edge = F64(if @side is :us { ours.edge_over(theirs) } else { theirs.edge_over(ours) })
   forward = if @side is :us { 1 } else { -1 }
   can_stop = shift_seconds >= shortest_shift
