@@ -151,3 +151,39 @@ test "play stops for a goal, a covered puck, the referee or the buzzer, and for 
   // Only the buzzer ends a shift in under 8 seconds, and nothing else cuts a long one short.
   expect lengths.min() == 8 and lengths.any(seconds => seconds > 150)
 }
+
+test "the opponents who were coming out play the whole shift, and change at the whistle" (
+  seed: Int,
+) {
+  var game = new_game(seed)
+  while game.phase is :choosing(_) {
+    (unit, shown) = (game.unit, game.opposition())
+    game.pick(0)
+    while game.phase is :playing(_) {
+      expect game.unit == unit and game.opposition() == shown
+      game.play_second()
+    }
+
+    if game.phase is not :over { expect game.unit != unit }
+  }
+}
+
+test "a child is away only after a mishap that was announced, and for one to three whistles" {
+  var lengths = Set<Int>()
+  for seed in 0..20 {
+    var missed = [0; team_size]
+    _ = play_out(seed, (_, _, after) => {
+      if after.phase is :over { return }
+      for id in roster.ids() {
+        is_away = not after.absences.available().has(id)
+        is_announced = after.events.any(event => event is :mishap(who, _) and who == id)
+        expect is_announced == (is_away and missed[id] == 0)
+        if not is_away and missed[id] > 0 { lengths.add(missed[id]) }
+        missed[id] = if is_away { missed[id] + 1 } else { 0 }
+        expect missed[id] <= 3
+      }
+    })
+  }
+
+  expect lengths == Set.of([1, 2, 3])
+}

@@ -31,3 +31,9 @@ test "the opponents change at every whistle" (seed: Int, last: Unit) {
   var rng = random.new(seed)
   expect next_unit(last, edit rng) != last
 }
+
+test "each rival is stronger than the last, at both ends of the ice" {
+  (game, unit) = (each(1..Rival.all.size), each(Unit.all))
+  (last, next) = (Rival.all[game - 1].strength_of(unit), Rival.all[game].strength_of(unit))
+  expect next.attack > last.attack and next.defence > last.defence
+}
