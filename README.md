@@ -45,8 +45,8 @@ A season is worth 100 points:
   for skipping to the whistle too, and a skip always ends with play stopped.
 - Play stops at the end of every period, and nothing else ends a shift in under 8 seconds.
 - Resting never makes a child more tired: on the bench, at an intermission or between games.
-- A child's skills change only with time on the ice, and more time never lowers them. (Tiredness
-  does hold a child below their skills until they've rested.)
+- A child's skills change only with time on the ice, and more time never lowers them. Tiredness
+  holds a child below their skills until they've rested, but never by more than half.
 - Every game after the first starts at 0-0, with everyone fresh, and with the friendships that the
   last one ended with.
 

@@ -65,6 +65,11 @@ fn Child.skills_after(self, seconds: Size) -> Skills {
 
 // What the child can do right now. An exhausted child has half of their skills.
 pub fn Child.form(self) -> Skills {
+  // Tiredness never helps a child, and never costs more than half.
+  claim @skills().attack / 2 <= result.attack <= @skills().attack
+  claim @skills().defence / 2 <= result.defence <= @skills().defence
+  claim if @tiredness == 0 { result == @skills() }
+
   skills = @skills()
   energy = 2 * exhausted - @tiredness
   Skills {

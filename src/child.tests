@@ -19,6 +19,12 @@ test "an exhausted child has half of their skills" {
   expect child.form() == Skills { attack: 45, defence: 45 }
 }
 
+test "a child fades steadily, and isn't exhausted until 3:20" {
+  expect after_skating(90, 100).form() == Skills { attack: 67, defence: 67 }
+  expect after_skating(90, 199).tiredness < exhausted
+  expect after_skating(90, 900).form() == Skills { attack: 45, defence: 45 }
+}
+
 test "a beginner gains more from the same minutes than a star does" {
   expect after_skating(10, 2000).skills().attack == 36
   expect after_skating(80, 2000).skills().attack == 83

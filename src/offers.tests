@@ -54,6 +54,20 @@ test "the strong group attacks until the team is ahead, and then defends" (seed:
   expect leading.plan is :defend and leading.line.has(0) and leading.line.has(2)
 }
 
+test "a group that holds the lead defends better, and one that goes for a goal attacks better" {
+  team = Team.new()
+  var attack_given_up = 0, defence_gained = 0
+  for seed in 0..50 {
+    chasing =
+      offers_for(team, roster.ids(), false, seed)[1].line.map(id => team.children[id].form())
+    leading = offers_for(team, roster.ids(), true, seed)[1].line.map(id => team.children[id].form())
+    attack_given_up += chasing.sum(form => form.attack) - leading.sum(form => form.attack)
+    defence_gained += leading.sum(form => form.defence) - chasing.sum(form => form.defence)
+  }
+
+  expect attack_given_up > 0 and defence_gained > 0
+}
+
 test "the pals include a pair of friends" (seed: Int) {
   var rng = random.new(seed)
   friendships = Friendships.new(edit rng)
