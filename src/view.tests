@@ -138,6 +138,7 @@ test "the program opens with the rules, and ? brings them back" {
   var app = App.new(1), session = ui.Session.new((80, 24))
   rules = screen(edit session, edit app)
   expect rules.contains("less 1 for each child under 5:30") and not rules.contains("…")
+  expect rules.contains("10 for a win, and 5 for a tie") and rules.contains("each 40 seconds")
   expect press(edit session, edit app, "\r").contains("Owed a turn")
   expect press(edit session, edit app, "?") == rules
 }
@@ -149,6 +150,39 @@ test "q asks before it throws a season away" {
   expect not session.has_quit()
   _ = press(edit session, edit app, "qy")
   expect session.has_quit()
+}
+
+test "q asks at the start of a later game too, and Escape goes back to the same whistle" {
+  var app = at_bench(1), session = ui.Session.new((80, 24))
+  _ = play_game(edit session, edit app, "1")
+  whistle = press(edit session, edit app, "\r")
+  expect press(edit session, edit app, "q").contains("Leave the rink?")
+
+  // A number doesn't reach the cards behind the question.
+  _ = press(edit session, edit app, "1")
+  session.send_event(:key(:escape, :plain))
+  expect screen(edit session, edit app) == whistle and not session.has_quit()
+}
+
+test "q doesn't ask before the first second of a season, or after its summary" {
+  var app = at_bench(1), session = ui.Session.new((80, 24))
+  if each(false, true) {
+    app.season = play_season(:dutiful, 1, (_, _) => {})
+    app.go_on()
+  }
+
+  _ = press(edit session, edit app, "q")
+  expect session.has_quit()
+}
+
+test "the lobby names the rival that Enter brings on" {
+  var app = at_bench(1), session = ui.Session.new((80, 24))
+  for next in ["Birsay Badgers", "Lucky Lake Lakers", "Outlook Oilers", "Kyle Kings"] {
+    expect play_game(edit session, edit app, "1").contains("Enter play the {next}")
+    expect press(edit session, edit app, "\r").contains("│ {next}")
+  }
+
+  expect play_game(edit session, edit app, "1").contains("Enter see how the season went")
 }
 
 test "any keys, at any pace, leave a screen on which nothing is cut off" (seed: Int) {
