@@ -1,4 +1,7 @@
+import ./coaches { Coach }
+import ./screens { clock }
 import ./season { Season }
+import ./stopwatch { follow_season }
 
 test "every event fits on one row of the panel" (event: Event, nth: Size) {
   expect describe(Season.new(1).game, event, nth).text.char_count() <= 27
@@ -8,4 +11,23 @@ test "a goal names the scorer, and then who passed" {
   game = Season.new(1).game
   expect describe(game, :goal_for(10, 0), 0).text == "GOAL! Pip, from Maya!"
   expect describe(game, :goal_for(10, none), 0).text == "GOAL! Pip, all alone!"
+}
+
+test "the panel has the length of the shift, and its latest events" (seed: Int, coach: Coach) {
+  set_time_limit(120s)
+  var last_whistle = 0
+  follow_season(coach, seed, (scene, app, stopwatch) => {
+    (game, played) = (app.season.game, stopwatch.played_today())
+    if scene is :whistle | :shift(_) and played > 0 {
+      which = if scene is :whistle { "Last" } else { "This" }
+      shown = screens.draw(app).panel("{which} shift")
+      expect shown.title == "{which} shift: {clock(played - last_whistle)}"
+
+      told = List.filled_by(game.events.size, i => describe(game, game.events[i], i).text)
+      expect shown.rows.map(row => row.words()).filter(words => not words.is_empty())
+        == told.last_items(6)
+    }
+
+    if scene is :whistle { last_whistle = played }
+  })
 }

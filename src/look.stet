@@ -73,3 +73,11 @@ test "a bar is filled to the nearest cell" {
   expect bar(500, 1000, 5, plain).map(part => part.text) == ["■■■", "··"]
   expect bar(1000, 1000, 5, plain).map(part => part.text) == ["■■■■■", ""]
 }
+
+test "a tiredness bar goes from green to yellow to red" {
+  var pip = Child.new("Pip", child.Skills { attack: 10, defence: 10 })
+  for style in [good, worrying, bad] {
+    for _ in 0..40 { pip.skate() }
+    expect tiredness_bar(pip)[0].style == style
+  }
+}
