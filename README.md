@@ -37,24 +37,40 @@ A season is worth 100 points:
 - The skaters' recorded seconds total five times the seconds played, today and over the season.
 - At every whistle, the first group includes an available child with the least ice time this season,
   and one with the least today.
-- Three groups can always be made, since at least eight children can always go on. They differ, and
-  each is five different children who can go on.
-- The second group is the one to hold the lead exactly when the Gophers are ahead. (That its
-  children suit the job is only tested.)
+- At least eight children can always go on, and making three groups from them never fails. The
+  groups differ, and each is five different children who can go on.
+- The second group is the one to hold the lead exactly when the Gophers are ahead. That its children
+  suit the job is only tested.
 - Until the whistle, each second goes to the five who were picked, and to nobody else. That holds
-  for skipping to the whistle too, and a skip always ends with play stopped.
+  for skipping to the whistle too, which can't run forever or leave play going.
 - Play stops at the end of every period, and nothing else ends a shift in under 8 seconds.
 - Resting never makes a child more tired: on the bench, at an intermission or between games.
-- A child's skills change only with time on the ice, and more time never lowers them. Tiredness
-  holds a child below their skills until they've rested, but never by more than half.
-- Every game after the first starts at 0-0, with everyone fresh, and with the friendships that the
-  last one ended with.
+- A child's skills change only with time on the ice, and more time never lowers them. A tired child
+  plays at no more than their skills, and at no less than half of them, rounded down.
+- Each new game starts at 0-0, with everyone fresh, and with the season's ice time and the
+  friendships as the last game left them.
+
+### Where the proofs stop
+- They're about the game's own records. They say nothing of what's drawn, or of which key does what.
+- A child is available if no mishap is on record for them. Keeping that record is only tested.
+- Setting up a game's first whistle and changing lines are proved never to stop with an error. For
+  the rest, such as moving the puck and drawing, that's only tested, and the proofs are about the
+  steps that finish.
+- That a pick comes at a whistle, a second is played during a shift, and the next game starts after
+  the last has ended, is checked on every call.
 
 ## What's only tested
-- The play on the ice, mishaps, friendships and the points.
-- That the screen shows the right figures, and that each key does what it says.
+- That the screen shows the right figures. Tests play whole seasons with a stopwatch of their own,
+  and read back the scoreboard, the bench, the opponents, the cards, the lobby and the summary.
+- That each key does what it says, and that a shift ends the same way whether it's watched or
+  skipped.
+- How fast children tire, recover and learn, and that an intermission is worth 40 seconds of rest.
+- The play on the ice and what stops it, the rivals, mishaps, who becomes friends, and the points.
 - That the choices matter. Over forty seasons, a coach who weighs the matchup, the score and the
   time owed beats one who picks at random, always the strongest, or always the first group.
+
+A few tests in view.tests and main.tests pin the figures from seed 1, and retuning the game means
+updating those. No rule in NOTES.md relies on them.
 
 ## The files in src/
 | File | What it's for |
@@ -68,4 +84,4 @@ A season is worth 100 points:
 | look, the `_view` files | Shared styles, and each part of the screen |
 | commentary, parents | The play-by-play, and what's said in the lobby |
 | coaches.tests | Coaches with fixed habits, for tests that play whole seasons |
-| screens.tests, stopwatch.tests | Reading the screen back, and a separate count of the ice time to check it by |
+| screens.tests, stopwatch.tests | Reading the screen back, and a separate count of the ice time |
