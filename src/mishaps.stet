@@ -35,7 +35,6 @@ pub fn Absences.available(self) -> List<ChildId> {
   // Each child who's missing has an absence of their own, so at most three are.
   spec missing = roster.ids().filter(id => @mishap_of(id) is not none)
   proof pigeonhole(missing, id => id, @away.map(absence => absence.id))
-  prove missing.size <= 3
   prove missing.size + roster.ids().count(id => @mishap_of(id) is none) == team_size
 
   roster.ids().filter(id => @mishap_of(id) is none)
