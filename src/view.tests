@@ -15,7 +15,12 @@ fn press(edit session: ui.Session, edit app: App, keys: Str) -> Text {
 
 // Presses the same number at every whistle until the game is over.
 fn play_game(edit session: ui.Session, edit app: App, key: Str) -> Text {
-  while app.season.game.phase is not :over { _ = press(edit session, edit app, "{key} ") }
+  while app.season.game.phase is not :over {
+    played = app.season.game.team.seconds_today
+    _ = press(edit session, edit app, "{key} ")
+    expect app.season.game.team.seconds_today > played
+  }
+
   screen(edit session, edit app)
 }
 
