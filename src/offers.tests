@@ -74,3 +74,12 @@ test "the pals include a pair of friends" (seed: Int) {
   pals = make(Team.new(), friendships, roster.ids(), false, edit rng)[2]
   expect friendships.count_pairs_in(pals.line) >= 1
 }
+
+test "the pals include a pair of friends when one of every pair is worn out" {
+  var team = Team.new(), rng = random.new(1)
+  friendships = Friendships.new(edit rng)
+  one_of_each = roster.ids().filter(id => friendships.of(id).any(friend => friend > id))
+  play(edit team, Line(one_of_each), 600)
+  pals = make(team, friendships, roster.ids(), false, edit rng)[2]
+  expect friendships.count_pairs_in(pals.line) >= 1
+}
