@@ -34,3 +34,7 @@ pub fn Friendships.among(self, id: ChildId, group: [ChildId]) -> List<ChildId> {
 pub fn Friendships.count_pairs_in(self, group: [ChildId]) -> Size {
   @pairs.count(((a, b)) => group.has(a) and group.has(b))
 }
+
+pub spec fn Friendships.has_pair_in(self, group: [ChildId]) -> Bool {
+  any pair in @pairs { group.has(pair.0) and group.has(pair.1) }
+}

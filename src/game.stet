@@ -53,6 +53,9 @@ pub type Game {
   claim if @phase is :choosing(three) {
     three[1].plan == if @goals_for > @goals_against { :defend } else { :attack }
   }
+  claim if @phase is :choosing(three) {
+    offers.has_pals(three[2].line, @friendships, @absences.available())
+  }
   claim @team.seconds_today <= game_seconds
   claim (@phase is :over) == (@team.seconds_today == game_seconds)
 

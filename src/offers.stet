@@ -25,6 +25,7 @@ pub fn make(
   proved require are_enough(available)
   claim are_fair(result, team, available)
   claim result[1].plan == if is_leading { :defend } else { :attack }
+  claim has_pals(result[2].line, friendships, available)
   claim never panics
   claim terminates
 
@@ -63,6 +64,11 @@ pub spec fn are_fair(offers: [Offer; 3], team: Team, available: [ChildId]) -> Bo
     and differ(offers[0].line, offers[1].line)
     and differ(offers[0].line, offers[2].line)
     and differ(offers[1].line, offers[2].line)
+}
+
+// The line has a pair of friends in it, unless no two friends can both go on.
+pub spec fn has_pals(line: [ChildId], friendships: Friendships, available: [ChildId]) -> Bool {
+  friendships.has_pair_in(line) or not friendships.has_pair_in(available)
 }
 
 spec fn are_enough(available: [ChildId]) -> Bool { available.size >= 8 and are_distinct(available) }

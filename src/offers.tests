@@ -75,6 +75,17 @@ test "the pals include a pair of friends" (seed: Int) {
   expect friendships.count_pairs_in(pals.line) >= 1
 }
 
+test "the pals include a pair of friends, whoever has played and whoever is away" (seed: Int) {
+  var team = Team.new(), rng = random.new(seed)
+  friendships = Friendships.new(edit rng)
+  for _ in 0..3 {
+    play(edit team, Line(rng.sample(roster.ids(), 5)), rng.between(1, 300))
+    available = rng.sample(roster.ids(), rng.between(8, 11))
+    pals = make(team, friendships, available, false, edit rng)[2].line
+    expect pals.any(id => friendships.of(id).any(friend => pals.has(friend)))
+  }
+}
+
 test "the pals include a pair of friends when one of every pair is worn out" {
   var team = Team.new(), rng = random.new(1)
   friendships = Friendships.new(edit rng)
