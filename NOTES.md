@@ -31,7 +31,8 @@
 - A mishap lasts one to three whistles, and at most three children are away at once. Time missed
   that way still counts against fairness, so it has to be made up.
 - The second group is picked to defend if the Gophers are ahead, and to attack if they're tied or
-  behind. The third is built around friends.
+  behind. The third is built around the pair of friends who are freshest and have played least
+  today, so it always has a pair in it.
 - Each rival is stronger than the last. They change lines at every whistle, and never tire.
 - No game, and no season, scores below 0 for fairness.
 - The clock stops while the help or the question about quitting is open, or the window is too small.

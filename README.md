@@ -41,6 +41,8 @@ A season is worth 100 points:
   groups differ, and each is five different children who can go on.
 - The second group is the one to hold the lead exactly when the Gophers are ahead. That its children
   suit the job is only tested.
+- The third group has a pair of friends in it whenever two friends can both go on. That two always
+  can is only tested.
 - Until the whistle, each second goes to the five who were picked, and to nobody else. That holds
   for skipping to the whistle too, which can't run forever or leave play going.
 - Play stops at the end of every period, and nothing else ends a shift in under 8 seconds.

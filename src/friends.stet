@@ -5,6 +5,7 @@ import ./roster { ChildId, team_size }
 pub const max_friends = 2
 
 pub type Friendships { pairs: List<(ChildId, ChildId)> = [] }
+  claim every pair in @pairs { pair.0 != pair.1 }
 
 // Pairs the children off at random, which leaves one who doesn't know anybody yet.
 pub fn Friendships.new(edit rng: Rng) -> Friendships {
@@ -31,9 +32,11 @@ pub fn Friendships.among(self, id: ChildId, group: [ChildId]) -> List<ChildId> {
   @of(id).filter(friend => group.has(friend))
 }
 
-pub fn Friendships.count_pairs_in(self, group: [ChildId]) -> Size {
-  @pairs.count(((a, b)) => group.has(a) and group.has(b))
+pub fn Friendships.pairs_in(self, group: [ChildId]) -> List<(ChildId, ChildId)> {
+  @pairs.filter(((a, b)) => group.has(a) and group.has(b))
 }
+
+pub fn Friendships.count_pairs_in(self, group: [ChildId]) -> Size { @pairs_in(group).size }
 
 pub spec fn Friendships.has_pair_in(self, group: [ChildId]) -> Bool {
   any pair in @pairs { group.has(pair.0) and group.has(pair.1) }

@@ -42,7 +42,7 @@ pub fn make(
   bench = Bench { team, friendships, available }
   first = bench.fill(:owed, most_owed, [], edit rng)
   second = bench.fill(if is_leading { :defend } else { :attack }, [], [first.line], edit rng)
-  third = bench.fill(:pals, [], [first.line, second.line], edit rng)
+  third = bench.fill(:pals, bench.best_pals(), [first.line, second.line], edit rng)
   [first, second, third]
 }
 
@@ -88,6 +88,15 @@ fn least(available: [ChildId], seconds: fn(ChildId) -> (Int, Int)) -> ChildId {
 }
 
 type Bench { team: read Team, friendships: read Friendships, available: [ChildId] }
+
+// The two friends to build a group around, or nobody if no two can both go on. Left to their
+// appeal, a friend who's tired enough would lose the place to a stranger.
+fn Bench.best_pals(self) -> List<ChildId> {
+  pairs = @friendships.pairs_in(@available)
+  best = pairs.max_by(((a, b)) => [a, b].sum(id => appeal(:pals, @team.children[id], 1)))
+  (a, b) = best else return []
+  [a, b]
+}
 
 // Adds the children who best suit the plan to `chosen`, one at a time, until there are five. It
 // passes over a child who would complete one of the lines that are `taken`.
