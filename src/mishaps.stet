@@ -43,13 +43,13 @@ pub fn Absences.available(self) -> List<ChildId> {
 // Brings back the children whose time is up, and returns a new absence if there is one.
 pub fn Absences.pass_whistle(edit self, edit rng: Rng) -> Absence? {
   // Drawn before anyone comes back, so that nobody is away twice running.
-  candidate = rng.choice(@available())
+  candidate = rng.choice(@available()) else panic("at least eight children can always go on")
   @away.retain(absence => absence.whistles_left > 1)
   for edit absence in @away { absence.whistles_left -= 1 }
 
   if @away.size == max_away or not rng.chance(chance_per_whistle) { return none }
   absence = Absence {
-    id: try candidate,
+    id: candidate,
     mishap: Mishap.all[rng.below(Mishap.all.size)],
     whistles_left: rng.between(1, max_whistles_away),
   }
