@@ -187,3 +187,47 @@ test "a child is away only after a mishap that was announced, and for one to thr
 
   expect lengths == Set.of([1, 2, 3])
 }
+
+test "each second is played at the strengths that the screen shows" (seed: Int, rival: Rival) {
+  var game = new_game(seed).next(rival), coach = random.stream(seed, 1)
+  while game.phase is :choosing(_) {
+    game.pick(coach.below(3))
+    while copy game.phase is :playing(line) {
+      var puck = copy game.puck, rng = copy game.rng
+      _ = puck.advance(game.strength_of(line), game.opposition(), game.shift_seconds + 1, edit rng)
+      game.play_second()
+      expect game.puck == puck
+    }
+  }
+}
+
+// Which of our children has the puck, if one does.
+fn holder(game: Game, line: Line) -> ChildId? {
+  if game.puck.side is :us { line[game.puck.carrier] } else { none }
+}
+
+test "a shot is credited to whoever had the puck, and a pass to the teammate who had it before" (
+  seed: Int,
+) {
+  var game = new_game(seed)
+  while game.phase is :choosing(_) {
+    game.pick(0)
+    expect game.puck.position == 0
+
+    var passer: ChildId? = none
+    while copy game.phase is :playing(line) {
+      (shooter, told) = (holder(game, line), game.events.size)
+      game.play_second()
+      for event in game.events[told..] {
+        match event {
+          :goal_for(scorer, helper) => expect scorer == shooter and helper == passer
+          :shot_for(child) => expect child == shooter
+          :goal_against | :shot_against => expect shooter is none
+          else => {}
+        }
+      }
+
+      if holder(game, line) != shooter { passer = shooter }
+    }
+  }
+}
