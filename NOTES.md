@@ -4,8 +4,15 @@
 - **Who plays goal?** The spec counts only skaters. All eleven children skate, and the league lends
   each team a goalie, who isn't yours to coach.
 - **Least ice time over what span?** It could be the season or today's game, so both hold: one group
-  has the child with the least for the season and the child with the least today. If several
-  children tie for the least, it has at least one of them.
+  has the child with the least for the season and the child with the least today.
+- **What if several children tie for the least?** That group has at least one of them, so another
+  who's marked `▸` may be on no card, at one or two whistles in a hundred. The three groups could be
+  made to cover them all, but the second and third would then suit their plans less.
+- **Should sitting out a whole game cost more than falling a second short?** Each costs 1 point. So
+  a coach who benches a child for a game, and makes the time up later, can be told "You kept your
+  word", or be Coach of the Year. The cost could grow with the time that's missing.
+- **Must the second group be the best at its job?** It's picked for it, with some luck, and has to
+  differ from the first. At about one whistle in twenty, another card has the better figure.
 - **What makes a child unavailable?** A small mishap, such as a broken lace, that lasts a few
   whistles. Nobody misses a whole game, and the team is never short-handed.
 
@@ -35,4 +42,6 @@
   today, so it always has a pair in it.
 - Each rival is stronger than the last. They change lines at every whistle, and never tire.
 - No game, and no season, scores below 0 for fairness.
+- The closing verdict calls a season a winning one from 35 points for winning, so three wins and two
+  losses isn't. The promise counts as kept from 40 for fairness, and 90 in all is Coach of the Year.
 - The clock stops while the help or the question about quitting is open, or the window is too small.

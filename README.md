@@ -47,8 +47,9 @@ A season is worth 100 points:
   for skipping to the whistle too, which can't run forever or leave play going.
 - Play stops at the end of every period, and nothing else ends a shift in under 8 seconds.
 - Resting never makes a child more tired: on the bench, at an intermission or between games.
-- A child's skills change only with time on the ice, and more time never lowers them. A tired child
-  plays at no more than their skills, and at no less than half of them, rounded down.
+- A child's skills change only with time on the ice, and more time never lowers them. Tiredness
+  never raises them, and leaves at least half, rounded down. That a group's strength and the play on
+  the ice go by what it leaves is only tested.
 - Each new game starts at 0-0, with everyone fresh, and with the season's ice time and the
   friendships as the last game left them.
 
@@ -64,6 +65,7 @@ A season is worth 100 points:
 ## What's only tested
 - That the screen shows the right figures. Tests play whole seasons with a stopwatch of their own,
   and read back the scoreboard, the bench, the opponents, the cards, the lobby and the summary.
+  Others read back the rink.
 - That each key does what it says, and that a shift ends the same way whether it's watched or
   skipped.
 - How fast children tire, recover and learn, and that an intermission is worth 40 seconds of rest.
