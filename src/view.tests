@@ -1,6 +1,7 @@
 // A Session runs the view with no terminal.
 import random
 import ./coaches { Coach, play_season }
+import ./screens { squeeze }
 
 fn at_bench(seed: Int) -> App { App { ..App.new(seed), is_help_open: false } }
 
@@ -13,15 +14,42 @@ fn press(edit session: ui.Session, edit app: App, keys: Str) -> Text {
   screen(edit session, edit app)
 }
 
-// Presses the same number at every whistle until the game is over.
-fn play_game(edit session: ui.Session, edit app: App, key: Str) -> Text {
+// Presses the next of these numbers at each whistle, round and round, until the game is over.
+fn play_game(edit session: ui.Session, edit app: App, picks: Str) -> Text {
+  var whistle = 0
   while app.season.game.phase is not :over {
     played = app.season.game.team.seconds_today
-    _ = press(edit session, edit app, "{key} ")
+    _ = press(edit session, edit app, "{Char(picks[whistle % picks.size])} ")
     expect app.season.game.team.seconds_today > played
+    whistle += 1
   }
 
   screen(edit session, edit app)
+}
+
+data SeasonScreens { lobbies: List<Text>, summary: Text }
+
+// Plays a season, with a string of picks for each game.
+fn play_games(seed: Int, games: [Str; 5]) -> SeasonScreens {
+  var app = at_bench(seed), session = ui.Session.new((80, 24)), lobbies = List<Text>()
+  for picks in games {
+    lobbies.push(play_game(edit session, edit app, picks))
+    _ = press(edit session, edit app, "\r")
+  }
+
+  SeasonScreens { lobbies, summary: screen(edit session, edit app) }
+}
+
+// What each lobby gives its game for fairness.
+fn SeasonScreens.fair_points(self) -> List<Int> {
+  @lobbies.filter_map(lobby => lobby.cut_text("Fairness").1?.words().first()?.to_int())
+}
+
+fn SeasonScreens.expect_result(self, winning: Int, fairness: Int, verdict: Str) {
+  words = squeeze(@summary)
+  expect words.contains("Winning {winning} of 50") and words.contains("Fairness {fairness} of 50")
+  expect words.contains("Your season: {winning + fairness} of 100")
+  expect words.contains("│ {verdict} │")
 }
 
 test "a whistle shows the children, the opponents and three groups" {
@@ -125,6 +153,20 @@ test "five games end with the season's score, and n starts another season" {
   expect text.contains("Your season: 58 of 100") and text.contains("Everybody got a shift")
   expect press(edit session, edit app, "n").contains("Game 1 of 5")
   expect app.season.game.team.seconds_this_season == 0
+}
+
+test "benching three children costs the whole game's fairness" {
+  season = play_games(73, ["2", "1", "1", "1", "1"])
+  expect season.fair_points() == [0, 0, 4, 5, 5]
+  season.expect_result(20, 38, "Thanks for volunteering")
+}
+
+test "a child at 4:09 costs two points, and one at 5:30 costs nothing" {
+  season = play_games(23, ["3", "1", "1", "1", "1"])
+  expect season.lobbies[0].contains("Kiran ■■■■···········  4:09")
+  expect season.lobbies[0].contains("Yuri  ■■■■■■·········  5:30")
+  expect season.fair_points()[0] == 3
+  season.expect_result(45, 46, "Coach of the Year")
 }
 
 test "the last report and the summary fit, however the season was coached" (
