@@ -32,7 +32,20 @@ pub fn Report.short_changed(self) -> List<ChildId> {
   roster.ids().filter(id => @seconds[id] < minimum_seconds)
 }
 
-pub fn Report.fairness_points(self) -> Int { max(points_for_fair_game - @short_changed().size, 0) }
+pub fn Report.fairness_points(self) -> Int {
+  claim result == max(5 - @seconds.sum(seconds => minutes_begun_short(seconds)), 0)
+
+  // Nothing that the others get makes up for a child who sat out, or hides one who was short.
+  claim if @seconds.has(0) { result == 0 }
+  claim (result == 5) == @seconds.all(seconds => seconds >= 330)
+
+  max(points_for_fair_game - @short_changed().size, 0)
+}
+
+// One for being under 5:30, another for being under 4:30, and so on.
+spec fn minutes_begun_short(seconds: Int) -> Int {
+  [330, 270, 210, 150, 90, 30].count(mark => seconds < mark)
+}
 
 // The seconds between the children who have played most and least.
 pub fn gap(reports: [Report]) -> Int {

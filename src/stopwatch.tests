@@ -32,7 +32,18 @@ pub fn GameTimes.win_points(self) -> Int { [0, 5, 10][(@goals.0 - @goals.1).sign
 
 pub fn GameTimes.children_short(self) -> Int { @seconds.count(each => each < 5 * 60 + 30) }
 
-pub fn GameTimes.fair_points(self) -> Int { 5 - min(@children_short(), 5) }
+pub fn GameTimes.fair_points(self) -> Int {
+  var points = 5
+  for seconds in @seconds {
+    var owed = 5 * 60 + 30 - seconds
+    while owed > 0 and points > 0 {
+      owed -= 60
+      points -= 1
+    }
+  }
+
+  points
+}
 
 pub fn Stopwatch.gap(self) -> Int {
   var gap = 0
