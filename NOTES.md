@@ -8,9 +8,6 @@
 - **What if several children tie for the least?** That group has at least one of them, so another
   who's marked `▸` may be on no card, at one or two whistles in a hundred. The three groups could be
   made to cover them all, but the second and third would then suit their plans less.
-- **Should sitting out a whole game cost more than falling a second short?** Each costs 1 point. So
-  a coach who benches a child for a game, and makes the time up later, can be told "You kept your
-  word", or be Coach of the Year. The cost could grow with the time that's missing.
 - **Must the second group be the best at its job?** It's picked for it, with some luck, and has to
   differ from the first. At about one whistle in twenty, another card has the better figure.
 - **What makes a child unavailable?** A small mishap, such as a broken lace, that lasts a few
@@ -23,6 +20,8 @@
 4. A child improves only through minutes on the ice, and never gets worse by playing.
 5. Every whistle offers three different groups, each of five different children who can go on.
 6. The five I pick are the five who get the time, until the next whistle.
+7. Each minute, or part of one, that a child is short of 5:30 costs a point, until that game's five
+   are gone.
 
 ## Other rules that a player would notice
 - A game is three periods of five minutes. A tie stands.

@@ -29,7 +29,8 @@ and `q` quits. Nothing is saved.
 
 A season is worth 100 points:
 - **50 for winning:** 10 for a win, and 5 for a tie.
-- **25 for fair games:** 5 a game, less 1 for each child under 5:30. An even share is 6:49.
+- **25 for fair games:** 5 a game, less 1 for each minute, or part of one, that each child is short
+  of 5:30. So 5:29 to 4:30 costs 1, and 4:29 to 3:30 costs 2. An even share is 6:49.
 - **25 for an even season,** less 1 for each full 40 seconds between the children who have played
   most and least.
 

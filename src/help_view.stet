@@ -39,8 +39,9 @@ pub fn help() {
       )
       explain(
         [run("25")],
-        "Fair games: {scoring.points_for_fair_game} each, less 1 for each child under {look.clock(scoring.minimum_seconds)}.",
+        "Fair games: {scoring.points_for_fair_game} each, less 1 for each minute, or part of one,",
       )
+      explain([], "that each child is short of {look.clock(scoring.minimum_seconds)}.")
       explain(
         [run("25")],
         "An even season: less 1 for each {scoring.gap_seconds_per_point} seconds between the children",

@@ -5,8 +5,8 @@ import ./rivals { Rival }
 pub const points_for_win = 10
 pub const points_for_tie = 5
 
-// A game earns this much for fairness, less a point for each child who plays under the minimum. An
-// even share of a game is 6:49.
+// A game earns this much for fairness, less a point for each minute, or part of one, that each
+// child is short of the minimum. An even share of a game is 6:49.
 pub const points_for_fair_game = 5
 pub const minimum_seconds = 330
 
@@ -39,7 +39,8 @@ pub fn Report.fairness_points(self) -> Int {
   claim if @seconds.has(0) { result == 0 }
   claim (result == 5) == @seconds.all(seconds => seconds >= 330)
 
-  max(points_for_fair_game - @short_changed().size, 0)
+  lost = @seconds.sum(seconds => max(minimum_seconds - seconds, 0).ceil_div(60))
+  max(points_for_fair_game - lost, 0)
 }
 
 // One for being under 5:30, another for being under 4:30, and so on.

@@ -17,9 +17,23 @@ test "a tie is worth half a win" {
   expect report(2, 2, even).win_points() == 5 and report(1, 2, even).win_points() == 0
 }
 
-test "each child under 5:30 costs a point" {
+// Everyone else has an even share.
+fn with_time(id: ChildId, seconds: Size) -> [Size; team_size] {
+  var times = even
+  times[id] = seconds
+  times
+}
+
+test "each minute, or part of one, that a child is short of 5:30 costs a point" {
+  (seconds, points) = each((330, 5), (329, 4), (270, 4), (269, 3), (210, 3), (90, 1), (89, 0))
+  expect report(0, 0, with_time(each(0, 10), seconds)).fairness_points() == points
+}
+
+test "each child's minutes are counted apart, and the costs add up" {
   short = report(0, 0, [330, 329, 100, 467, 467, 467, 468, 468, 468, 468, 468])
-  expect short.short_changed() == [1, 2] and short.fairness_points() == 3
+  expect short.short_changed() == [1, 2] and short.fairness_points() == 0
+  expect report(0, 0, [329, 329, 329, 439, 439, 439, 439, 439, 439, 439, 440]).fairness_points()
+    == 2
 }
 
 test "time that's short in one game can be made up in the next" {

@@ -134,7 +134,7 @@ test "a game ends with the parents' verdict, and Enter starts the next" {
   expect text.contains("Maya  ■■■■■■■■■■■■■·· 12:51  +1  +4")
   expect text.contains("Ines  ···············  0:00          \"I'm phoning the league.\"")
   expect text.contains("10 of 10   You beat the Elks.")
-  expect text.contains("1 of 5   4 children played less than 5:30.")
+  expect text.contains("0 of 5   4 children played less than 5:30.")
   next = press(edit session, edit app, "\r")
   expect next.contains("Game 2 of 5") and next.contains("Gophers  0 - 0  Badgers")
 }
@@ -184,7 +184,9 @@ test "the last report and the summary fit, however the season was coached" (
 test "the program opens with the rules, and ? brings them back" {
   var app = App.new(1), session = ui.Session.new((80, 24))
   rules = screen(edit session, edit app)
-  expect rules.contains("less 1 for each child under 5:30") and not rules.contains("…")
+  expect not rules.contains("…")
+  expect squeeze(rules)
+    .contains("5 each, less 1 for each minute, or part of one, that each child is short of 5:30.")
   expect rules.contains("10 for a win, and 5 for a tie") and rules.contains("each 40 seconds")
   expect press(edit session, edit app, "\r").contains("Owed a turn")
   expect press(edit session, edit app, "?") == rules
