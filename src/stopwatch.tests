@@ -56,6 +56,18 @@ pub fn Stopwatch.gap(self) -> Int {
 
 pub fn Stopwatch.even_points(self) -> Int { 25 - min(@gap() / 40, 25) }
 
+pub fn Stopwatch.verdict(self) -> Str {
+  winning = @games.sum(game => game.win_points())
+  fairness = @games.sum(game => game.fair_points()) + @even_points()
+  if winning + fairness >= 90 { return "Coach of the Year" }
+  match (winning >= 35, fairness >= 40) {
+    (true, true) => "Asked back for next year"
+    (false, true) => "Everybody got a shift"
+    (true, false) => "A quiet windup party"
+    (false, false) => "Thanks for volunteering"
+  }
+}
+
 pub type Scene = whistle | shift(Line) | lobby | summary
 
 // Plays a season, and calls `check` at each whistle, every minute during the shifts, in the lobby

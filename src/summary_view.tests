@@ -50,7 +50,7 @@ fn check_score(panel: Panel, stopwatch: Stopwatch) {
     == "Winning {score.winning} of 50 Won {won}, lost {5 - won - tied} and tied {tied}."
   expect panel.rows[1].words()
     == "Fairness {score.fairness} of 50 {in_games} from the games, and {even} for a gap of {gap}."
-  expect panel.rows.any(row => row.words() == verdict(score).0)
+  expect panel.rows.any(row => row.words() == stopwatch.verdict())
 }
 
 test "the summary has every child's season, every game, and the points that they add up to" (

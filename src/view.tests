@@ -169,6 +169,16 @@ test "a child at 4:09 costs two points, and one at 5:30 costs nothing" {
   season.expect_result(45, 46, "Coach of the Year")
 }
 
+test "89 points isn't enough for Coach of the Year" {
+  play_games(30, ["1"; 5]).expect_result(40, 49, "Asked back for next year")
+}
+
+test "45 for fairness is a promise kept, and two wins with two losses isn't a winning season" {
+  season = play_games(19, ["1"; 5])
+  expect season.summary.contains("Won 2, lost 2 and tied 1.")
+  season.expect_result(25, 45, "Everybody got a shift")
+}
+
 test "the last report and the summary fit, however the season was coached" (
   seed: Int,
   coach: Coach,
