@@ -69,3 +69,17 @@ pub fn score(reports: [Report]) -> Score {
 }
 
 pub fn Score.total(self) -> Int { @winning + @fairness }
+
+pub type Verdict = coach_of_the_year | winning_and_fair | only_fair | only_winning | neither
+
+pub fn verdict(reports: [Report]) -> Verdict {
+  points = score(reports)
+  (has_won, was_fair) = (points.winning >= 35, points.fairness >= 40)
+  if points.total() >= 90 { return :coach_of_the_year }
+  match (has_won, was_fair) {
+    (true, true) => :winning_and_fair
+    (false, true) => :only_fair
+    (true, false) => :only_winning
+    (false, false) => :neither
+  }
+}

@@ -42,3 +42,27 @@ test "time that's short in one game can be made up in the next" {
   expect gap([first]) == 200 and evenness_points([first]) == 20
   expect gap([first, second]) == 2 and evenness_points([first, second]) == 25
 }
+
+// Five games that are won, lost or tied as `results` spells out, and are even but for Pip's times.
+fn season(results: Str, pip: [Size; 5] = [410; 5]) -> List<Report> {
+  List.filled_by(
+    5,
+    game => report(
+      if results[game] == 'W' { 1 } else { 0 },
+      if results[game] == 'L' { 1 } else { 0 },
+      with_time(10, pip[game]),
+    ),
+  )
+}
+
+test "the promise counts as kept from 40 for fairness" {
+  under: [Size; 5] = [329, 329, 330, 330, 330]
+  enough: [Size; 5] = [329, 330, 330, 330, 330]
+  expect score(season("WWWWW", under)) == Score { winning: 50, fairness: 39 }
+  expect score(season("WWWWW", enough)) == Score { winning: 50, fairness: 40 }
+  expect verdict(season("WWWWW", under)) == :only_winning
+  expect verdict(season("WWWWW", enough)) == :coach_of_the_year
+  expect verdict(season("LLLLL", under)) == :neither
+  expect verdict(season("LLLLL", enough)) == :only_fair
+  expect verdict(season("LLLLL")) == :only_fair
+}

@@ -5,7 +5,7 @@ import ./child { Child }
 import ./game { Game, game_seconds }
 import ./look { run }
 import ./roster
-import ./scoring { Report, Score }
+import ./scoring { Report, Verdict }
 import ./season { Season, game_count }
 
 const half_of_score = game_count * scoring.points_for_win
@@ -39,7 +39,7 @@ pub fn summary(season: Season) {
       look.points("Winning", score.winning, half_of_score, record(reports))
       look.points("Fairness", score.fairness, half_of_score, evenness(reports))
       ui.spacer()
-      (title, story) = verdict(score)
+      (title, story) = title_and_story(scoring.verdict(reports))
       ui.label(title, style: look.accent)
       ui.text(story)
     },
@@ -97,38 +97,27 @@ fn evenness(reports: [Report]) -> Text {
   "{in_games} from the games, and {scoring.evenness_points(reports)} for a gap of {gap}."
 }
 
-fn verdict(score: Score) -> (Str, Str) {
-  (has_won, was_fair) = (score.winning >= 35, score.fairness >= 40)
-  if score.total() >= 90 {
-    (
+fn title_and_story(verdict: Verdict) -> (Str, Str) {
+  match verdict {
+    :coach_of_the_year => (
       "Coach of the Year",
       "There's a banner in the rafters, and all eleven children think that they won it. They're right.",
     )
-  } else if has_won and was_fair {
-    (
+    :winning_and_fair => (
       "Asked back for next year",
       "A winning team and a promise kept. You get a signed stick and a freezer full of sausage.",
     )
-  } else if was_fair {
-    (
+    :only_fair => (
       "Everybody got a shift",
       "You kept your word, and they all sign up again. A few more wins were there for the taking.",
     )
-  } else if has_won {
-    (
+    :only_winning => (
       "A quiet windup party",
       "The standings look good, but some families stay home, and one pair of skates is for sale.",
     )
-  } else {
-    (
+    :neither => (
       "Thanks for volunteering",
       "Not many wins, and not much of a promise. The club wonders if you'd like to run the canteen.",
     )
   }
-}
-
-test "a winning season that breaks the promise isn't praised" {
-  expect verdict(Score { winning: 50, fairness: 39 }).0 == "A quiet windup party"
-  expect verdict(Score { winning: 50, fairness: 40 }).0 == "Coach of the Year"
-  expect verdict(Score { winning: 0, fairness: 50 }).0 == "Everybody got a shift"
 }

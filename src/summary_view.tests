@@ -42,7 +42,7 @@ fn check_score(panel: Panel, stopwatch: Stopwatch) {
   won = games.count(game => game.win_points() == 10)
   tied = games.count(game => game.win_points() == 5)
   (in_games, even) = (games.sum(game => game.fair_points()), stopwatch.even_points())
-  score = Score { winning: 10 * won + 5 * tied, fairness: in_games + even }
+  score = scoring.Score { winning: 10 * won + 5 * tied, fairness: in_games + even }
   gap = clock(stopwatch.gap())
 
   expect panel.title == "Your season: {score.winning + score.fairness} of 100"
