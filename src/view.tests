@@ -169,6 +169,26 @@ test "a child at 4:09 costs two points, and one at 5:30 costs nothing" {
   season.expect_result(45, 46, "Coach of the Year")
 }
 
+test "a coach who benches a child isn't Coach of the Year, even with 90 points" {
+  season = play_games(35, [
+    "23222222322233222222322",
+    "312122111212213232332112113211",
+    "2121111131111131133212113113",
+    "1212231312321333113313312331333",
+    "311211213231313112311112131131",
+  ])
+
+  expect season.fair_points() == [0, 4, 5, 5, 4]
+  season.expect_result(50, 40, "A quiet windup party")
+}
+
+test "one game at 2:44 breaks the promise, however fair the rest of the season is" {
+  season = play_games(91, ["3", "1", "1", "1", "1"])
+  expect season.fair_points()[0] == 2
+  expect season.lobbies[0].contains("1 child played less than 5:30.")
+  season.expect_result(15, 44, "Thanks for volunteering")
+}
+
 test "89 points isn't enough for Coach of the Year" {
   play_games(30, ["1"; 5]).expect_result(40, 49, "Asked back for next year")
 }
