@@ -73,6 +73,15 @@ pub fn Score.total(self) -> Int { @winning + @fairness }
 pub type Verdict = coach_of_the_year | winning_and_fair | only_fair | only_winning | neither
 
 pub fn verdict(reports: [Report]) -> Verdict {
+  // No number of points earns praise for a coach who left a child on the bench.
+  claim if has_a_short_game(reports) { result is :only_winning | :neither }
+
+  // Without such a game, the points decide whether the promise was kept.
+  claim if not has_a_short_game(reports) {
+    (result is :coach_of_the_year | :winning_and_fair | :only_fair)
+      == (score(reports).fairness >= 40)
+  }
+
   points = score(reports)
   (has_won, was_fair) = (points.winning >= 35, points.fairness >= 40)
   if points.total() >= 90 { return :coach_of_the_year }
@@ -81,5 +90,12 @@ pub fn verdict(reports: [Report]) -> Verdict {
     (false, true) => :only_fair
     (true, false) => :only_winning
     (false, false) => :neither
+  }
+}
+
+// In one of these games, some child played less than 2:45.
+spec fn has_a_short_game(reports: [Report]) -> Bool {
+  any report in reports {
+    any seconds in report.seconds { seconds < 165 }
   }
 }

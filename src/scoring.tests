@@ -66,3 +66,18 @@ test "the promise counts as kept from 40 for fairness" {
   expect verdict(season("LLLLL", enough)) == :only_fair
   expect verdict(season("LLLLL")) == :only_fair
 }
+
+test "2:44 in any game breaks the promise whatever the points, and 2:45 doesn't" {
+  var pip: [Size; 5] = [470; 5]
+  game = each(0..5)
+  pip[game] = 164
+  expect score(season("WWWWW", pip)).total() >= 90
+  expect verdict(season("WWWWW", pip)) == :only_winning
+  expect verdict(season("LLLLL", pip)) == :neither
+  expect season("WWWWW", pip)[game].fairness_points() == 2
+
+  pip[game] = 165
+  expect verdict(season("WWWWW", pip)) == :coach_of_the_year
+  expect verdict(season("LLLLL", pip)) == :only_fair
+  expect season("WWWWW", pip)[game].fairness_points() == 2
+}

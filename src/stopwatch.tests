@@ -59,8 +59,9 @@ pub fn Stopwatch.even_points(self) -> Int { 25 - min(@gap() / 40, 25) }
 pub fn Stopwatch.verdict(self) -> Str {
   winning = @games.sum(game => game.win_points())
   fairness = @games.sum(game => game.fair_points()) + @even_points()
-  if winning + fairness >= 90 { return "Coach of the Year" }
-  match (winning >= 35, fairness >= 40) {
+  is_broken = @games.any(game => game.seconds.any(each => each < 2 * 60 + 45))
+  if winning + fairness >= 90 and not is_broken { return "Coach of the Year" }
+  match (winning >= 35, fairness >= 40 and not is_broken) {
     (true, true) => "Asked back for next year"
     (false, true) => "Everybody got a shift"
     (true, false) => "A quiet windup party"
