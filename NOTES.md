@@ -22,6 +22,8 @@
 6. The five I pick are the five who get the time, until the next whistle.
 7. Each minute, or part of one, that a child is short of 5:30 costs a point, until that game's five
    are gone.
+8. A season in which any child played less than 2:45 in a game is never told that the promise was
+   kept, and is never Coach of the Year.
 
 ## Other rules that a player would notice
 - A game is three periods of five minutes. A tie stands.
@@ -43,4 +45,6 @@
 - No game, and no season, scores below 0 for fairness.
 - The closing verdict calls a season a winning one from 35 points for winning, so three wins and two
   losses isn't. The promise counts as kept from 40 for fairness, and 90 in all is Coach of the Year.
+- After a broken promise, the verdict is "A quiet windup party" for a winning season, and "Thanks
+  for volunteering" for any other.
 - The clock stops while the help or the question about quitting is open, or the window is too small.

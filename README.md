@@ -34,6 +34,9 @@ A season is worth 100 points:
 - **25 for an even season,** less 1 for each full 40 seconds between the children who have played
   most and least.
 
+If any child plays less than 2:45 in a game, the promise is broken for the season, and later games
+don't mend it. That takes no further points, but no total will then earn you praise.
+
 ## What's proved
 - The skaters' recorded seconds total five times the seconds played, today and over the season.
 - At every whistle, the first group includes an available child with the least ice time this season,

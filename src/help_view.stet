@@ -47,6 +47,9 @@ pub fn help() {
         "An even season: less 1 for each {scoring.gap_seconds_per_point} seconds between the children",
       )
       explain([], "who have played most and least.")
+      ui.label(
+        "A game in which any child plays under {look.clock(scoring.promised_seconds)} breaks your promise for good."
+      )
     })
   })
 }

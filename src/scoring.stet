@@ -10,6 +10,9 @@ pub const points_for_tie = 5
 pub const points_for_fair_game = 5
 pub const minimum_seconds = 330
 
+// The promise is broken for the season if any child plays less than this in a game.
+pub const promised_seconds = 165
+
 // The season earns this much for fairness, less a point for each `gap_seconds_per_point` between
 // the children who have played most and least.
 pub const points_for_even_season = 25
@@ -48,6 +51,8 @@ spec fn minutes_begun_short(seconds: Int) -> Int {
   [330, 270, 210, 150, 90, 30].count(mark => seconds < mark)
 }
 
+pub fn Report.breaks_promise(self) -> Bool { @seconds.any(seconds => seconds < promised_seconds) }
+
 // The seconds between the children who have played most and least.
 pub fn gap(reports: [Report]) -> Int {
   totals = roster.ids().map(id => reports.sum(report => report.seconds[id])).sorted()
@@ -83,10 +88,10 @@ pub fn verdict(reports: [Report]) -> Verdict {
   }
 
   points = score(reports)
-  (has_won, was_fair) = (points.winning >= 35, points.fairness >= 40)
-  if points.total() >= 90 { return :coach_of_the_year }
+  has_won = points.winning >= 35
+  was_fair = points.fairness >= 40 and not reports.any(report => report.breaks_promise())
   match (has_won, was_fair) {
-    (true, true) => :winning_and_fair
+    (true, true) => if points.total() >= 90 { :coach_of_the_year } else { :winning_and_fair }
     (false, true) => :only_fair
     (true, false) => :only_winning
     (false, false) => :neither

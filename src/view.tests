@@ -217,6 +217,7 @@ test "the program opens with the rules, and ? brings them back" {
   expect not rules.contains("…")
   expect squeeze(rules)
     .contains("5 each, less 1 for each minute, or part of one, that each child is short of 5:30.")
+  expect rules.contains("A game in which any child plays under 2:45 breaks your promise for good.")
   expect rules.contains("10 for a win, and 5 for a tie") and rules.contains("each 40 seconds")
   expect press(edit session, edit app, "\r").contains("Owed a turn")
   expect press(edit session, edit app, "?") == rules
