@@ -47,4 +47,8 @@
   losses isn't. The promise counts as kept from 40 for fairness, and 90 in all is Coach of the Year.
 - After a broken promise, the verdict is "A quiet windup party" for a winning season, and "Thanks
   for volunteering" for any other.
+- The lobby after a game that breaks the promise says so, and names the child who played least.
+  Other lobbies don't bring it up. The summary names the child who had the season's shortest game,
+  with the time and the rival. A tie goes to the earliest game, and then to the child who's listed
+  first on the bench. A season with no such game shows neither.
 - The clock stops while the help or the question about quitting is open, or the window is too small.

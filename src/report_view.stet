@@ -16,6 +16,14 @@ pub fn report(season: Season) {
 
   ui.panel("Points", height: :fill, padding: (1, 0), () => {
     game_points(season.report())
+    if scoring.broken_promise([season.report()]) is some(short) {
+      name = season.game.team.children[short.id].name
+      ui.label(
+        "Your promise is broken: {name} played {look.clock(short.seconds)}.",
+        style: look.bad,
+      )
+    }
+
     ui.spacer()
     season_so_far(season.reports())
   })

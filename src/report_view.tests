@@ -38,12 +38,19 @@ fn check_points(points: Panel, rival: Str, stopwatch: Stopwatch) {
     count => "{count} children"
   }
 
-  expect points.rows.map(row => row.words()).filter(words => not words.is_empty()) == [
+  var expected: List<Text> = [
     "Winning {today.win_points()} of 10 You {result} the {rival}.",
     "Fairness {today.fair_points()} of 5 {short} played less than 5:30.",
     "This season, {clock(stopwatch.gap())} separates the children who've played most and least.",
     "A season that ends that way gets {stopwatch.even_points()} of the 25 points for being even.",
   ]
+
+  if today.benched() is some((id, seconds)) {
+    name = roster.children()[id].name
+    expected.insert(2, "Your promise is broken: {name} played {clock(seconds)}.")
+  }
+
+  expect points.rows.map(row => row.words()).filter(words => not words.is_empty()) == expected
 }
 
 test "the lobby has that game's times, gains and points, and the gap for the whole season" (

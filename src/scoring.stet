@@ -51,7 +51,38 @@ spec fn minutes_begun_short(seconds: Int) -> Int {
   [330, 270, 210, 150, 90, 30].count(mark => seconds < mark)
 }
 
-pub fn Report.breaks_promise(self) -> Bool { @seconds.any(seconds => seconds < promised_seconds) }
+// One child's time in one game.
+pub data ShortGame { id: ChildId, seconds: Size, rival: Rival }
+
+// The shortest game that any child had, if it was short enough to break the promise.
+pub fn broken_promise(reports: [Report]) -> ShortGame? {
+  claim (result is not none) == has_a_short_game(reports)
+  claim if result is some(short) {
+    any game in 0..reports.size { is_shortest(reports, game, short) }
+  }
+
+  report = try reports.min_by(each => each.seconds[each.played_least()])
+  id = report.played_least()
+  if report.seconds[id] >= promised_seconds { return none }
+  ShortGame { id, seconds: report.seconds[id], rival: report.rival }
+}
+
+fn Report.played_least(self) -> ChildId {
+  @seconds.find_min_by(seconds => seconds) else panic("the team has children")
+}
+
+// `short` is from this game, and no time is shorter. A tie goes to the earliest game, and then to
+// the child who's listed first.
+spec fn is_shortest(reports: [Report], game: Int, short: ShortGame) -> Bool {
+  reports.get(game) is some(report)
+    and short.rival == report.rival
+    and short.seconds == report.seconds[short.id]
+    and every other in 0..reports.size {
+      every id in 0..team_size {
+        (short.seconds, game, short.id) <= (reports[other].seconds[id], other, id)
+      }
+    }
+}
 
 // The seconds between the children who have played most and least.
 pub fn gap(reports: [Report]) -> Int {
@@ -89,7 +120,7 @@ pub fn verdict(reports: [Report]) -> Verdict {
 
   points = score(reports)
   has_won = points.winning >= 35
-  was_fair = points.fairness >= 40 and not reports.any(report => report.breaks_promise())
+  was_fair = points.fairness >= 40 and broken_promise(reports) is none
   match (has_won, was_fair) {
     (true, true) => if points.total() >= 90 { :coach_of_the_year } else { :winning_and_fair }
     (false, true) => :only_fair

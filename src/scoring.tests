@@ -81,3 +81,12 @@ test "2:44 in any game breaks the promise whatever the points, and 2:45 doesn't"
   expect verdict(season("LLLLL", pip)) == :only_fair
   expect season("WWWWW", pip)[game].fairness_points() == 2
 }
+
+test "the shortest game is named, and a tie goes to the earliest, and then the first child" {
+  var tied = with_time(9, 20)
+  tied[4] = 20
+  games = [with_time(0, 21), even, tied, with_time(1, 20), with_time(2, 164)]
+  reports = List.filled_by(5, i => Report { ..report(0, 0, games[i]), rival: Rival.all[i] })
+  expect broken_promise(reports) == ShortGame { id: 4, seconds: 20, rival: :lakers }
+  expect broken_promise([]) is none
+}

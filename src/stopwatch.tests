@@ -45,6 +45,15 @@ pub fn GameTimes.fair_points(self) -> Int {
   points
 }
 
+// The first child with the least time under 2:45, and that time.
+pub fn GameTimes.benched(self) -> (ChildId, Int)? {
+  for seconds in 0..2 * 60 + 45 {
+    if @seconds.find(seconds) is some(id) { return (ChildId(id), seconds) }
+  }
+
+  none
+}
+
 pub fn Stopwatch.gap(self) -> Int {
   var gap = 0
   for a in roster.ids() {
@@ -59,7 +68,7 @@ pub fn Stopwatch.even_points(self) -> Int { 25 - min(@gap() / 40, 25) }
 pub fn Stopwatch.verdict(self) -> Str {
   winning = @games.sum(game => game.win_points())
   fairness = @games.sum(game => game.fair_points()) + @even_points()
-  is_broken = @games.any(game => game.seconds.any(each => each < 2 * 60 + 45))
+  is_broken = @games.any(game => game.benched() is not none)
   if winning + fairness >= 90 and not is_broken { return "Coach of the Year" }
   match (winning >= 35, fairness >= 40 and not is_broken) {
     (true, true) => "Asked back for next year"

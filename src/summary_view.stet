@@ -38,6 +38,14 @@ pub fn summary(season: Season) {
     () => {
       look.points("Winning", score.winning, half_of_score, record(reports))
       look.points("Fairness", score.fairness, half_of_score, evenness(reports))
+      if scoring.broken_promise(reports) is some(short) {
+        (name, time) = (season.game.team.children[short.id].name, look.clock(short.seconds))
+        ui.label(
+          "Your promise is broken: {name} played {time} against the {short.rival.nickname}.",
+          style: look.bad,
+        )
+      }
+
       ui.spacer()
       (title, story) = title_and_story(scoring.verdict(reports))
       ui.label(title, style: look.accent)

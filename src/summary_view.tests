@@ -53,6 +53,25 @@ fn check_score(panel: Panel, stopwatch: Stopwatch) {
   expect panel.rows.any(row => row.words() == stopwatch.verdict())
 }
 
+fn check_promise(panel: Panel, stopwatch: Stopwatch) {
+  var expected = List<Text>(), least = Int.max_value()
+  for i, game in stopwatch.games {
+    if game.benched() is some((id, seconds)) and seconds < least {
+      least = seconds
+      (name, rival) = (roster.children()[id].name, Rival.all[i].nickname)
+      expected = ["Your promise is broken: {name} played {clock(seconds)} against the {rival}."]
+    }
+  }
+
+  rows = panel.rows.map(row => row.words())
+  expect rows.filter(words => words.contains("broken")) == expected
+
+  // That line leaves room for the whole of the story, which doesn't contradict it.
+  story = rows.last_items(2).join(" ")
+  expect Verdict.all.any(verdict => title_and_story(verdict).1 == story)
+  if not expected.is_empty() { expect not story.contains("kept") }
+}
+
 test "the summary has every child's season, every game, and the points that they add up to" (
   seed: Int,
   coach: Coach,
@@ -65,5 +84,6 @@ test "the summary has every child's season, every game, and the points that they
     check_games(screen.panel("Games"), stopwatch)
     check_awards(screen.panel("At the windup"), app.season.game)
     check_score(screen.panel("Your season"), stopwatch)
+    check_promise(screen.panel("Your season"), stopwatch)
   })
 }

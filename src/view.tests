@@ -155,10 +155,13 @@ test "five games end with the season's score, and n starts another season" {
   expect app.season.game.team.seconds_this_season == 0
 }
 
-test "benching three children costs the whole game's fairness" {
+test "benching three children costs the whole game's fairness, and breaks the promise" {
   season = play_games(73, ["2", "1", "1", "1", "1"])
   expect season.fair_points() == [0, 0, 4, 5, 5]
   season.expect_result(20, 38, "Thanks for volunteering")
+  expect season.lobbies[0].contains("Your promise is broken: Wren played 0:00.")
+  expect not season.lobbies[1..].any(lobby => lobby.contains("broken"))
+  expect season.summary.contains("Your promise is broken: Wren played 0:00 against the Elks.")
 }
 
 test "a child at 4:09 costs two points, and one at 5:30 costs nothing" {
@@ -167,6 +170,7 @@ test "a child at 4:09 costs two points, and one at 5:30 costs nothing" {
   expect season.lobbies[0].contains("Yuri  ■■■■■■·········  5:30")
   expect season.fair_points()[0] == 3
   season.expect_result(45, 46, "Coach of the Year")
+  expect not (season.lobbies + [season.summary]).any(text => text.contains("broken"))
 }
 
 test "a coach who benches a child isn't Coach of the Year, even with 90 points" {
@@ -180,12 +184,14 @@ test "a coach who benches a child isn't Coach of the Year, even with 90 points" 
 
   expect season.fair_points() == [0, 4, 5, 5, 4]
   season.expect_result(50, 40, "A quiet windup party")
+  expect season.summary.contains("Your promise is broken: Pip played 0:00 against the Elks.")
 }
 
 test "one game at 2:44 breaks the promise, however fair the rest of the season is" {
   season = play_games(91, ["3", "1", "1", "1", "1"])
   expect season.fair_points()[0] == 2
   expect season.lobbies[0].contains("1 child played less than 5:30.")
+  expect season.lobbies[0].contains("Your promise is broken: Noah played 2:44.")
   season.expect_result(15, 44, "Thanks for volunteering")
 }
 
