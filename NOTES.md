@@ -51,4 +51,5 @@
   Other lobbies don't bring it up. The summary names the child who had the season's shortest game,
   with the time and the rival. A tie goes to the earliest game, and then to the child who's listed
   first on the bench. A season with no such game shows neither.
+- A child's parents are furious exactly when that child's time breaks the promise.
 - The clock stops while the help or the question about quitting is open, or the window is too small.

@@ -1,11 +1,11 @@
 // What a child's parents say in the lobby after a game.
 import ./roster { ChildId }
-import ./scoring { minimum_seconds }
+import ./scoring { minimum_seconds, promised_seconds }
 
 pub type Mood = furious | let_down | content | spoiled
 
 pub fn mood(seconds_today: Size) -> Mood {
-  if seconds_today < minimum_seconds / 2 { return :furious }
+  if seconds_today < promised_seconds { return :furious }
   if seconds_today < minimum_seconds { return :let_down }
   if seconds_today < 9 * 60 { :content } else { :spoiled }
 }
@@ -63,6 +63,13 @@ pub fn remark(mood: Mood, id: ChildId, game_number: Size) -> Str {
 test "parents are unhappy exactly when their child's time costs a point" {
   seconds = each(0..=900)
   expect (mood(seconds) is :furious | :let_down) == (seconds < 330)
+}
+
+test "parents are furious exactly when their child's time breaks the promise" {
+  seconds = each(0..=900)
+  game = scoring.Report { rival: :elks, goals_for: 0, goals_against: 0, seconds: [seconds; 11] }
+  expect (mood(seconds) is :furious) == (seconds < 165)
+  expect (mood(seconds) is :furious) == (scoring.broken_promise([game]) is not none)
 }
 
 test "every remark fits beside a child's ice time" {

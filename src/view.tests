@@ -191,6 +191,8 @@ test "one game at 2:44 breaks the promise, however fair the rest of the season i
   season = play_games(91, ["3", "1", "1", "1", "1"])
   expect season.fair_points()[0] == 2
   expect season.lobbies[0].contains("1 child played less than 5:30.")
+  expect season.lobbies[0].lines()
+    .any(row => row.contains("Noah") and row.contains("\"You made us a promise, coach.\""))
   expect season.lobbies[0].contains("Your promise is broken: Noah played 2:44.")
   season.expect_result(15, 44, "Thanks for volunteering")
 }
