@@ -197,6 +197,14 @@ test "one game at 2:44 breaks the promise, however fair the rest of the season i
   season.expect_result(15, 44, "Thanks for volunteering")
 }
 
+test "three wins and two losses is a winning season" {
+  (seed, pick, fairness, verdict) =
+    each((3, "2", 0, "A quiet windup party"), (2, "1", 48, "Asked back for next year"))
+  season = play_games(seed, [pick; 5])
+  expect season.summary.contains("Won 3, lost 2 and tied 0.")
+  season.expect_result(30, fairness, verdict)
+}
+
 test "89 points isn't enough for Coach of the Year" {
   play_games(30, ["1"; 5]).expect_result(40, 49, "Asked back for next year")
 }
