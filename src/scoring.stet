@@ -118,6 +118,14 @@ pub fn verdict(reports: [Report]) -> Verdict {
       == (score(reports).fairness >= 40)
   }
 
+  // The verdict agrees with the standings.
+  claim (result is :coach_of_the_year | :winning_and_fair | :only_winning)
+    == (reports.count(game => game.goals_for > game.goals_against)
+      > reports.count(game => game.goals_for < game.goals_against))
+  claim if result is :coach_of_the_year | :winning_and_fair {
+    (result is :coach_of_the_year) == (score(reports).total() >= 90)
+  }
+
   points = score(reports)
   has_won = points.winning >= 35
   was_fair = points.fairness >= 40 and broken_promise(reports) is none

@@ -90,3 +90,12 @@ test "the shortest game is named, and a tie goes to the earliest, and then the f
   expect broken_promise(reports) == ShortGame { id: 4, seconds: 20, rival: :lakers }
   expect broken_promise([]) is none
 }
+
+test "every record with more wins than losses is a winning one, and no other is" {
+  (won, lost) = (each(0..=5), each(0..=5))
+  if won + lost > 5 { return }
+  results = "W".repeat(won) + "L".repeat(lost) + "T".repeat(5 - won - lost)
+  expect verdict(season(results, [0; 5])) == if won > lost { :only_winning } else { :neither }
+  expect (verdict(season(results)) == :only_fair) == (won <= lost)
+  expect (verdict(season(results)) == :coach_of_the_year) == (score(season(results)).total() >= 90)
+}

@@ -70,7 +70,8 @@ pub fn Stopwatch.verdict(self) -> Str {
   fairness = @games.sum(game => game.fair_points()) + @even_points()
   is_broken = @games.any(game => game.benched() is not none)
   if winning + fairness >= 90 and not is_broken { return "Coach of the Year" }
-  match (winning >= 35, fairness >= 40 and not is_broken) {
+  wins_over_losses = @games.sum(game => (game.goals.0 - game.goals.1).sign())
+  match (wins_over_losses > 0, fairness >= 40 and not is_broken) {
     (true, true) => "Asked back for next year"
     (false, true) => "Everybody got a shift"
     (true, false) => "A quiet windup party"
