@@ -43,8 +43,8 @@
   today, so it always has a pair in it.
 - Each rival is stronger than the last. They change lines at every whistle, and never tire.
 - No game, and no season, scores below 0 for fairness.
-- The closing verdict calls a season a winning one from 35 points for winning, so three wins and two
-  losses isn't. The promise counts as kept from 40 for fairness, and 90 in all is Coach of the Year.
+- The closing verdict calls a season a winning one if it has more wins than losses. Unless it was
+  broken, the promise counts as kept from 40 for fairness, and 90 in all is Coach of the Year.
 - After a broken promise, the verdict is "A quiet windup party" for a winning season, and "Thanks
   for volunteering" for any other.
 - The lobby after a game that breaks the promise says so, and names the child who played least.

@@ -94,6 +94,12 @@ pub fn evenness_points(reports: [Report]) -> Int {
   max(points_for_even_season - gap(reports) / gap_seconds_per_point, 0)
 }
 
+pub fn wins(reports: [Report]) -> Int { reports.count(game => game.goals_for > game.goals_against) }
+
+pub fn losses(reports: [Report]) -> Int {
+  reports.count(game => game.goals_for < game.goals_against)
+}
+
 // Each is out of 50 after five games.
 pub data Score { winning: Int, fairness: Int }
 
@@ -127,7 +133,7 @@ pub fn verdict(reports: [Report]) -> Verdict {
   }
 
   points = score(reports)
-  has_won = points.winning >= 35
+  has_won = wins(reports) > losses(reports)
   was_fair = points.fairness >= 40 and broken_promise(reports) is none
   match (has_won, was_fair) {
     (true, true) => if points.total() >= 90 { :coach_of_the_year } else { :winning_and_fair }

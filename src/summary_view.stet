@@ -94,8 +94,7 @@ fn improvement(child: Child) -> Int {
 }
 
 fn record(reports: [Report]) -> Text {
-  won = reports.count(game => game.goals_for > game.goals_against)
-  lost = reports.count(game => game.goals_for < game.goals_against)
+  (won, lost) = (scoring.wins(reports), scoring.losses(reports))
   "Won {won}, lost {lost} and tied {reports.size - won - lost}."
 }
 
