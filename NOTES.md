@@ -1,17 +1,7 @@
 # Notes
 
 ## Open questions about the spec
-- **Who plays goal?** The spec counts only skaters. All eleven children skate, and the league lends
-  each team a goalie, who isn't yours to coach.
-- **Least ice time over what span?** It could be the season or today's game, so both hold: one group
-  has the child with the least for the season and the child with the least today.
-- **What if several children tie for the least?** That group has at least one of them, so another
-  who's marked `▸` may be on no card, at one or two whistles in a hundred. The three groups could be
-  made to cover them all, but the second and third would then suit their plans less.
-- **Must the second group be the best at its job?** It's picked for it, with some luck, and has to
-  differ from the first. At about one whistle in twenty, another card has the better figure.
-- **What makes a child unavailable?** A small mishap, such as a broken lace, that lasts a few
-  whistles. Nobody misses a whole game, and the team is never short-handed.
+None.
 
 ## Rules that must always hold
 1. The skaters' recorded seconds total five times the seconds played, today and over the season.
@@ -27,6 +17,7 @@
 
 ## Other rules that a player would notice
 - A game is three periods of five minutes. A tie stands.
+- All eleven children skate. The league lends each team a goalie, who isn't yours to coach.
 - Play stops for a goal, a covered puck, the referee or the buzzer. Only the buzzer can end a shift
   in under 8 seconds, and only the buzzer limits how long one runs.
 - A child is exhausted after 3:20 on the ice, and then plays at half their skill. The bench takes
@@ -36,11 +27,15 @@
 - A group's attack and defence are its children's average, plus 3 for each pair of friends in it.
 - The season starts with five random pairs of friends. A scorer and the child who passed become
   friends, if each has fewer than two. A friendship lasts for the rest of the season.
-- A mishap lasts one to three whistles, and at most three children are away at once. Time missed
-  that way still counts against fairness, so it has to be made up.
+- Only a small mishap, such as a broken lace, makes a child unavailable. It lasts one to three
+  whistles, and at most three children are away at once, so the team is never short-handed. Time
+  missed that way still counts against fairness and the promise, so it has to be made up.
+- The first group has the available child with the least ice time for the season, and the one with
+  the least today. In a tie one child is enough, so another who's marked `▸` may be on no card.
 - The second group is picked to defend if the Gophers are ahead, and to attack if they're tied or
-  behind. The third is built around the pair of friends who are freshest and have played least
-  today, so it always has a pair in it.
+  behind. It needn't have the best figure for that job, since the figures are there to be read.
+- The third group is built around the pair of friends who are freshest and have played least today,
+  so it always has a pair in it.
 - Each rival is stronger than the last. They change lines at every whistle, and never tire.
 - No game, and no season, scores below 0 for fairness.
 - The closing verdict calls a season a winning one if it has more wins than losses. Unless it was
