@@ -56,9 +56,19 @@ don't mend it. That takes no further points, but no total will then earn you pra
   the ice go by what it leaves is only tested.
 - Each new game starts at 0-0, with everyone fresh, and with the season's ice time and the
   friendships as the last game left them.
+- A game's fairness is 5, less 1 for each minute, or part of one, that each child is short of 5:30,
+  and never below 0.
+- A season in which any child played less than 2:45 in a game never gets a verdict of a promise
+  kept, and is never Coach of the Year. Any other season keeps the promise from 40 for fairness.
+- A broken promise is found exactly when there's such a game, and is put down to the shortest. A tie
+  goes to the earliest game, and then to the child who's listed first.
+- The verdict calls a season a winning one exactly when it has more wins than losses. A winning
+  season that kept the promise is Coach of the Year exactly when it has 90 points or more.
 
 ### Where the proofs stop
 - They're about the game's own records. They say nothing of what's drawn, or of which key does what.
+- Those about fairness and the verdict start from each game's report. Copying the times and goals
+  into it, adding up the season's points, and the words for each verdict are only tested.
 - A child is available if no mishap is on record for them. Keeping that record is only tested.
 - Setting up a game's first whistle and changing lines are proved never to stop with an error. For
   the rest, such as moving the puck and drawing, that's only tested, and the proofs are about the
@@ -73,12 +83,13 @@ don't mend it. That takes no further points, but no total will then earn you pra
 - That each key does what it says, and that a shift ends the same way whether it's watched or
   skipped.
 - How fast children tire, recover and learn, and that an intermission is worth 40 seconds of rest.
-- The play on the ice and what stops it, the rivals, mishaps, who becomes friends, and the points.
+- The play on the ice and what stops it, the rivals, mishaps, and who becomes friends.
+- The points for winning and for an even season, and how the parents feel.
 - That the choices matter. Over forty seasons, a coach who weighs the matchup, the score and the
   time owed beats one who picks at random, always the strongest, or always the first group.
 
-A few tests in view.tests and main.tests pin the figures from seed 1, and retuning the game means
-updating those. No rule in NOTES.md relies on them.
+A few tests in view.tests and main.tests pin the figures from chosen seeds, and retuning the game
+means updating those. No rule in NOTES.md relies on them.
 
 ## The files in src/
 | File | What it's for |
@@ -87,7 +98,7 @@ updating those. No rule in NOTES.md relies on them.
 | friends, mishaps | Who is friends with whom, and who can't go on |
 | offers | The three groups at a whistle |
 | rivals, strength, play | The opponents, how good a line is, and the puck |
-| game, season, scoring | One game, five of them, and the points |
+| game, season, scoring | One game, five of them, and the points and the verdict |
 | app, view, main | The interface's state, its keys, and the terminal |
 | look, the `_view` files | Shared styles, and each part of the screen |
 | commentary, parents | The play-by-play, and what's said in the lobby |

@@ -1,4 +1,4 @@
-// What a season is worth: half for winning, and half for keeping the promise.
+// What a season is worth, half for winning and half for keeping the promise, and its verdict.
 import ./roster { ChildId, team_size }
 import ./rivals { Rival }
 
