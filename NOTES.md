@@ -1,7 +1,10 @@
 # Notes
 
 ## Open questions about the spec
-None.
+- Does a child who plays under 2:45 in year 3 count as having quit? The ticket has children leave
+  only between years, so the career page counts those who quit after years 1 and 2.
+- When is a career finished? It's taken to be at year 3's summary, which is where `q` stopped asking
+  in a single season. So `q` still asks in the last lobby, if there are picks that aren't saved.
 
 ## Rules that must always hold
 1. The skaters' recorded seconds total five times the seconds played, today and over the season.
@@ -14,6 +17,12 @@ None.
    are gone.
 8. A season in which any child played less than 2:45 in a game is never told that the promise was
    kept, and is never Coach of the Year.
+9. A returning child starts a year with exactly the skills that they ended the last one with.
+10. A child who played under 2:45 in a game never plays the next year, and nobody else leaves except
+    by moving up.
+11. Quitting and resuming never changes a career: the same seed and picks give the same games.
+
+Each of these holds in every year of a career.
 
 ## Other rules that a player would notice
 - A game is three periods of five minutes. A tie stands.
@@ -23,10 +32,12 @@ None.
 - A child is exhausted after 3:20 on the ice, and then plays at half their skill. The bench takes
   tiredness off 2.4 times as fast as the ice puts it on.
 - An intermission is worth 40 seconds of rest, and every game starts with everyone fresh.
-- Children learn as they play, and those furthest behind learn fastest.
+- Children learn as they play, and those furthest behind learn fastest. A returning child goes on
+  as though the years were one long season. The summary's growth and ribbon are for that year alone.
 - A group's attack and defence are its children's average, plus 3 for each pair of friends in it.
-- The season starts with five random pairs of friends. A scorer and the child who passed become
-  friends, if each has fewer than two. A friendship lasts for the rest of the season.
+- At the start of each year, the children with no friend are paired at random, and one may be left
+  over. A scorer and the child who passed become friends, if each has fewer than two. A friendship
+  lasts until one of them leaves.
 - Only a small mishap, such as a broken lace, makes a child unavailable. It lasts one to three
   whistles, and at most three children are away at once, so the team is never short-handed. Time
   missed that way still counts against fairness and the promise, so it has to be made up.
@@ -48,3 +59,24 @@ None.
   first on the bench. A season with no such game shows neither.
 - A child's parents are furious exactly when that child's time breaks the promise.
 - The clock stops while the help or the question about quitting is open, or the window is too small.
+- Enter closes the help from either of its pages, and Space turns the page.
+
+### From year to year
+- A newcomer takes the row of the child who left. Attack/defence is 50/20 in place of Maya or Kiran,
+  20/50 for Owen or Dez, and 20/20 for Tess or Lucie. It's 10/10 in place of anyone who quit.
+- A child who's due to move up does so even after a game under 2:45, and doesn't count as quitting.
+  A newcomer never moves up, even in the row of Kiran, Dez or Lucie.
+- A newcomer's name is new to the career. It has the initial of the child who left, so no two
+  teammates share one.
+- The page between years gives each child who quit with their shortest game. A tie goes to the
+  earliest.
+- Season ice time, who's owed a turn, the points and the promise start afresh each year.
+- Only a finished career counts toward the best total. With `--seed` alone, that lasts until you quit.
+
+### Saving
+- A new save is written at once, and again at each pick, each Enter and each new career.
+- After a save fails, the bottom row says so until one succeeds. Each later move tries again.
+- A save that something else has changed during play isn't overwritten, and counts as a failure to
+  save. One that has been removed is written again.
+- The folder for the usual save is made if it's missing. One that `--save` names isn't.
+- `n` puts the new career's seed in the save, so the old `--seed` no longer matches it.
