@@ -18,8 +18,9 @@ pub data Skills { attack: Rating, defence: Rating }
 
 pub type Child {
   pub readonly name: Text,
-  // What the child could do before the first game.
+  // What the child could do on joining the team.
   pub readonly talent: Skills,
+  pub readonly seconds_in_earlier_years: Size = 0,
   pub readonly tiredness: Tiredness = 0,
   pub readonly seconds_today: Size = 0,
   // This includes today's.
@@ -28,6 +29,7 @@ pub type Child {
   claim @seconds_today <= @seconds_this_season
   // Skills follow from talent and ice time, so nothing but ice time can change them.
   claim every method { @talent == old @talent }
+  claim every method { @seconds_in_earlier_years == old @seconds_in_earlier_years }
 
 pub fn Child.new(name: Str, talent: Skills) -> Child { Child { name, talent } }
 
@@ -52,6 +54,14 @@ pub fn Child.start_game(edit self) {
   @seconds_today = 0
 }
 
+// The same child, back for another year.
+pub fn Child.next_year(self) -> Child {
+  claim result.skills() == @skills() and result.skills_in_fall() == @skills()
+
+  seconds_in_earlier_years = @seconds_in_earlier_years + @seconds_this_season
+  Child { name: @name, talent: @talent, seconds_in_earlier_years }
+}
+
 // What the child can do when fresh.
 pub fn Child.skills(self) -> Skills { @skills_after(@seconds_this_season) }
 
@@ -59,7 +69,12 @@ pub fn Child.skills_before_today(self) -> Skills {
   @skills_after(@seconds_this_season - @seconds_today)
 }
 
-fn Child.skills_after(self, seconds: Size) -> Skills {
+// What the child could do before this year's first game.
+pub fn Child.skills_in_fall(self) -> Skills { @skills_after(0) }
+
+// Learning goes on as though the years were one long season.
+fn Child.skills_after(self, seconds_this_season: Size) -> Skills {
+  seconds = @seconds_in_earlier_years + seconds_this_season
   Skills { attack: grown(@talent.attack, seconds), defence: grown(@talent.defence, seconds) }
 }
 
@@ -85,7 +100,9 @@ fn grown(talent: Rating, seconds: Size) -> Rating {
 }
 
 pub proof fn playing_never_makes_a_child_worse(earlier: Child, later: Child) {
-  require earlier.talent == later.talent, earlier.seconds_this_season <= later.seconds_this_season
+  require earlier.talent == later.talent
+  require earlier.seconds_in_earlier_years + earlier.seconds_this_season
+    <= later.seconds_in_earlier_years + later.seconds_this_season
   claim earlier.skills().attack <= later.skills().attack
   claim earlier.skills().defence <= later.skills().defence
 }

@@ -38,3 +38,16 @@ test "a new game keeps the season's seconds and what was learned" {
   for _ in 0..2000 { child.skate() }
   expect child.skills_before_today().attack == 36 and child.skills().attack == 50
 }
+
+test "a returning child goes on learning as though the years were one long season" {
+  var pip = after_skating(10, 2082).next_year()
+  expect pip.seconds_this_season == 0 and pip.seconds_today == 0 and pip.tiredness == 0
+  expect pip.skills() == Skills { attack: 37, defence: 37 }
+  for seconds in 1..=800 {
+    pip.skate()
+    expect (pip.skills() == Skills { attack: 42, defence: 42 }) == (585 <= seconds <= 726)
+  }
+
+  expect pip.skills_in_fall() == Skills { attack: 37, defence: 37 }
+  expect pip.next_year().skills() == after_skating(10, 2882).skills()
+}

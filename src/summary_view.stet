@@ -55,12 +55,12 @@ pub fn summary(season: Season) {
 }
 
 fn child_row(child: Child) -> List<Run> {
-  skills = child.skills()
+  (fall, skills) = (child.skills_in_fall(), child.skills())
   [run(child.name.pad_end(6))]
     + look.bar(child.seconds_this_season, game_count * game_seconds, 14, look.good)
     + [run(look.clock(child.seconds_this_season).pad_start(6))]
-    + growth(child.talent.attack, skills.attack)
-    + growth(child.talent.defence, skills.defence)
+    + growth(fall.attack, skills.attack)
+    + growth(fall.defence, skills.defence)
 }
 
 fn growth(fall: Int, spring: Int) -> List<Run> { [run("  {fall} → ", look.faint), run("{spring}")] }
@@ -89,8 +89,8 @@ fn awards(game: Game) {
 }
 
 fn improvement(child: Child) -> Int {
-  skills = child.skills()
-  skills.attack + skills.defence - child.talent.attack - child.talent.defence
+  (fall, skills) = (child.skills_in_fall(), child.skills())
+  skills.attack + skills.defence - fall.attack - fall.defence
 }
 
 fn record(reports: [Report]) -> Text {

@@ -68,7 +68,7 @@ pub spec fn has_had_a_week_off(was: Team, now: Team) -> Bool {
     now.children[id].tiredness == 0
       and now.children[id].seconds_today == 0
       and now.children[id].seconds_this_season == was.children[id].seconds_this_season
-      and now.children[id].talent == was.children[id].talent
+      and is_same_child(was.children[id], now.children[id])
   }
 }
 
@@ -87,7 +87,7 @@ pub spec fn has_played_shift(was: Team, line: Line, now: Team) -> Bool {
 spec fn has_played(was: Child, seconds: Int, now: Child) -> Bool {
   now.seconds_today == was.seconds_today + seconds
     and now.seconds_this_season == was.seconds_this_season + seconds
-    and now.talent == was.talent
+    and is_same_child(was, now)
 }
 
 pub spec fn has_played_a_second(was: Child, now: Child) -> Bool { has_played(was, 1, now) }
@@ -97,5 +97,12 @@ pub spec fn has_rested(was: Child, now: Child) -> Bool {
   now.tiredness <= was.tiredness
     and now.seconds_today == was.seconds_today
     and now.seconds_this_season == was.seconds_this_season
+    and is_same_child(was, now)
+}
+
+// With the same time this season, these two would have the same skills.
+spec fn is_same_child(was: Child, now: Child) -> Bool {
+  now.name == was.name
     and now.talent == was.talent
+    and now.seconds_in_earlier_years == was.seconds_in_earlier_years
 }
