@@ -1,6 +1,6 @@
 // The team's books: who has been on the ice, and for how long.
-import ./child { Child }
-import ./roster { ChildId, team_size }
+import ./child { Child, Skills }
+import ./roster { ChildId, Year, team_size, year_count }
 
 pub const line_size = 5
 
@@ -11,6 +11,7 @@ pub type Line = List<ChildId>
   }
 
 pub type Team {
+  pub readonly year: Year = 1,
   pub readonly children: [Child; team_size],
   // These are seconds of play. The game clock is read from the first.
   pub readonly seconds_today: Size = 0,
@@ -21,6 +22,23 @@ pub type Team {
   claim @children.sum(each => each.seconds_this_season) == 5 * @seconds_this_season
 
 pub fn Team.new() -> Team { Team { children: roster.children() } }
+
+// Next fall's team. `newcomers` has the talent of whoever takes each place that's been left.
+pub fn Team.next_year(self, newcomers: [Skills?; team_size]) -> Team {
+  require @year < year_count
+
+  year = @year + 1
+  var children = copy @children
+  for id in 0..team_size {
+    children[id] = if newcomers[id] is some(talent) {
+      Child.new(roster.name(id, year), talent)
+    } else {
+      @children[id].next_year()
+    }
+  }
+
+  Team { year, children }
+}
 
 // Plays one second with `line` on the ice, and everyone else on the bench.
 pub fn Team.play_second(edit self, line: Line) {

@@ -32,3 +32,14 @@ test "a new game starts today's count again, and the season's carries on" {
   expect team.seconds_today == 5 and team.seconds_this_season == 45
   expect team.children[0].seconds_today == 5 and team.children[0].seconds_this_season == 45
 }
+
+test "next year's team has a newcomer in each place that was left, and nobody has played yet" {
+  var team = Team.new(), newcomers: [Skills?; team_size] = [none; team_size]
+  play(edit team, [0, 1, 2, 3, 10], 900)
+  newcomers[1] = Skills { attack: 20, defence: 50 }
+  next = team.next_year(newcomers)
+  expect next.year == 2 and next.seconds_today == 0 and next.seconds_this_season == 0
+  expect next.children[1] == Child.new("Olive", Skills { attack: 20, defence: 50 })
+  expect next.children[10].name == "Pip" and next.children[10].skills().attack == 24
+  expect next.children.all(each => each.seconds_this_season == 0 and each.tiredness == 0)
+}
