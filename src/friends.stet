@@ -1,6 +1,6 @@
 // Who is friends with whom. Friends play better when they're on the ice together.
 import random { Rng }
-import ./roster { ChildId, team_size }
+import ./roster { ChildId }
 
 pub const max_friends = 2
 
@@ -9,11 +9,23 @@ pub type Friendships { pairs: List<(ChildId, ChildId)> = [] }
 
 // Pairs the children off at random, which leaves one who doesn't know anybody yet.
 pub fn Friendships.new(edit rng: Rng) -> Friendships {
-  var ids = roster.ids()
-  rng.shuffle(edit ids)
   var friendships = Friendships {}
-  for i in 0..team_size / 2 { _ = friendships.befriend(ids[2 * i], ids[2 * i + 1]) }
+  friendships.pair_off(edit rng)
   friendships
+}
+
+// Friendships between the children who are back last, and the others end.
+pub fn Friendships.next_year(self, returning: [ChildId], edit rng: Rng) -> Friendships {
+  var friendships = Friendships { pairs: @pairs_in(returning) }
+  friendships.pair_off(edit rng)
+  friendships
+}
+
+// Pairs the children who have no friend at random. One may be left over.
+fn Friendships.pair_off(edit self, edit rng: Rng) {
+  var alone = roster.ids().filter(id => @of(id).is_empty())
+  rng.shuffle(edit alone)
+  for i in 0..alone.size / 2 { _ = @befriend(alone[2 * i], alone[2 * i + 1]) }
 }
 
 // Returns whether that made a new friendship.
