@@ -176,7 +176,7 @@ pub spec fn has_finished_shift(was: Game, now: Game) -> Bool {
 
 pub fn Game.strength_of(self, line: Line) -> Strength { strength.of(line, @team, @friendships) }
 
-pub fn Game.opposition(self) -> Strength { @rival.strength_of(@unit) }
+pub fn Game.opposition(self) -> Strength { @rival.strength_of(@unit, @team.year) }
 
 // Returns whether play has stopped.
 fn Game.move_puck(edit self, line: Line) -> Bool {

@@ -1,5 +1,6 @@
 // The teams on the schedule, and the lines that they send out.
 import random { Rng }
+import ./roster { Year }
 import ./strength { Strength }
 
 // In the order that they're played. `level` is added to the ratings of all the team's lines.
@@ -18,8 +19,12 @@ pub table Unit | title: Str       | attack: Int | defence: Int | advice: Str {
   beginners    | "The beginners"  | 24          | 28           | "Mostly staying upright."
 }
 
-pub fn Rival.strength_of(self, unit: Unit) -> Strength {
-  Strength { attack: unit.attack + @level, defence: unit.defence + @level }
+// What every rival adds to its attack and its defence from one year to the next.
+pub const gain_per_year = 3
+
+pub fn Rival.strength_of(self, unit: Unit, year: Year) -> Strength {
+  level = @level + gain_per_year * (year - 1)
+  Strength { attack: unit.attack + level, defence: unit.defence + level }
 }
 
 // The other coach never leaves a line out for two shifts running.
@@ -33,7 +38,14 @@ test "the opponents change at every whistle" (seed: Int, last: Unit) {
 }
 
 test "each rival is stronger than the last, at both ends of the ice" {
-  (game, unit) = (each(1..Rival.all.size), each(Unit.all))
-  (last, next) = (Rival.all[game - 1].strength_of(unit), Rival.all[game].strength_of(unit))
+  (game, unit, year) = (each(1..Rival.all.size), each(Unit.all), each(1, 2, 3))
+  (last, next) =
+    (Rival.all[game - 1].strength_of(unit, year), Rival.all[game].strength_of(unit, year))
   expect next.attack > last.attack and next.defence > last.defence
+}
+
+test "the rivals come back 3 better each year" {
+  expect Rival.elks.strength_of(:top_line, 1) == Strength { attack: 60, defence: 56 }
+  expect Rival.elks.strength_of(:top_line, 2) == Strength { attack: 63, defence: 59 }
+  expect Rival.elks.strength_of(:top_line, 3) == Strength { attack: 66, defence: 62 }
 }
