@@ -1,9 +1,11 @@
 // A season: one game against each rival, with the same children throughout.
-import random
+import random { Rng }
+import ./child { Skills }
+import ./departures { Departure }
 import ./friends { Friendships }
 import ./game { Game }
 import ./rivals { Rival }
-import ./roster { team_size }
+import ./roster { ChildId, Year, team_size, year_count }
 import ./scoring { Report }
 import ./team { Team, has_had_a_week_off }
 
@@ -21,6 +23,26 @@ pub fn Season.new(seed: Int) -> Season {
   friendships = Friendships.new(edit rng)
   Season { game: Game.new(Rival.all[0], Team.new(), friendships, rng) }
 }
+
+// The following year's season, with the children who come back and the newcomers.
+pub fn Season.next_year(self, take rng: Rng) -> Season {
+  require @is_over() and @year() < year_count
+
+  var newcomers: [Skills?; team_size] = [none; team_size]
+  for id in 0..team_size { newcomers[id] = @departure(id)?.newcomers_talent() }
+  returning = roster.ids().filter(id => newcomers[id] is none)
+  friendships = @game.friendships.next_year(returning, edit rng)
+  Season { game: Game.new(Rival.all[0], @game.team.next_year(newcomers), friendships, rng) }
+}
+
+// Why this child leaves once the season is over, or none if they'll be back.
+pub fn Season.departure(self, id: ChildId) -> Departure? {
+  departures.of(id, @game.team.children[id].name, @year(), @reports())
+}
+
+pub fn Season.year(self) -> Year { @game.team.year }
+
+pub fn Season.is_over(self) -> Bool { @game.phase is :over and @next_rival() is none }
 
 // Counts from 1.
 pub fn Season.game_number(self) -> Int { @earlier.size + 1 }

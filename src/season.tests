@@ -75,3 +75,17 @@ test "a game starts with everyone fresh, and with the friends that they had at t
     expect season.game.team.children.all(child => child.tiredness == 0)
   }
 }
+
+test "those who had a short game or are too old leave, and the others return as they were" (
+  seed: Int,
+  coach: Coach,
+) {
+  was = play_season(coach, seed, (_, _) => {})
+  now = was.next_year(random.new(seed))
+  expect now.year() == 2 and now.game_number() == 1 and now.reports().is_empty()
+  for id, child in was.game.team.children {
+    is_leaving = id < 3 or was.reports().any(report => report.seconds[id] < 165)
+    expect now.game.team.children.any(each => each.name == child.name) == not is_leaving
+    if not is_leaving { expect now.game.team.children[id].skills() == child.skills() }
+  }
+}
