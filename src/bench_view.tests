@@ -54,7 +54,7 @@ test "the scoreboard, the bench and the opponents are right all season" (seed: I
   set_time_limit(120s)
   follow_season(coach, seed, (scene, app, stopwatch) => {
     if scene is :summary { return }
-    (screen, game) = (screens.draw(app), app.season.game)
+    (screen, game) = (screens.draw(app), app.career.season.game)
     check_scoreboard(screen.rows[0], game, stopwatch)
     if scene is :lobby { return }
     check_bench(screen.panel("Your bench"), scene, game, stopwatch)

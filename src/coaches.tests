@@ -1,5 +1,6 @@
 // Coaches who pick by a fixed habit, for tests that play whole seasons.
 import random { Rng }
+import ./career { Career }
 import ./game { Choice, Game }
 import ./offers { Offer }
 import ./season { Season }
@@ -46,5 +47,18 @@ pub fn play_season(coach: Coach, seed: Int, check: fn(Game, [Offer; 3])) -> Seas
 
     if season.next_rival() is none { return season }
     season.start_next_game()
+  }
+}
+
+// Plays what's left of this year, and stops in the lobby after its last game.
+pub fn Coach.play_year(self, edit career: Career) {
+  var rng = random.stream(career.seed, 1)
+  while not career.season.is_over() {
+    if copy career.season.game.phase is :choosing(three) {
+      career.pick(@choose(career.season.game, three, edit rng))
+      career.finish_shift()
+    } else {
+      career.go_on()
+    }
   }
 }

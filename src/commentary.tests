@@ -17,7 +17,7 @@ test "the panel has the length of the shift, and its latest events" (seed: Int, 
   set_time_limit(120s)
   var last_whistle = 0
   follow_season(coach, seed, (scene, app, stopwatch) => {
-    (game, played) = (app.season.game, stopwatch.played_today())
+    (game, played) = (app.career.season.game, stopwatch.played_today())
     if scene is :whistle | :shift(_) and played > 0 {
       which = if scene is :whistle { "Last" } else { "This" }
       shown = screens.draw(app).panel("{which} shift")

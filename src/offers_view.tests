@@ -42,7 +42,7 @@ test "the cards, and the strength of the line on the ice, are right all season" 
 ) {
   set_time_limit(120s)
   follow_season(coach, seed, (scene, app, stopwatch) => {
-    game = app.season.game
+    game = app.career.season.game
     if scene is :shift(line) { check_matchup(screens.draw(app).rows[22], line, game) }
     :choosing(three) = game.phase else return
     screen = screens.draw(app)

@@ -60,11 +60,11 @@ test "the lobby has that game's times, gains and points, and the gap for the who
   set_time_limit(120s)
   var at_faceoff = List<Skills>()
   follow_season(coach, seed, (scene, app, stopwatch) => {
-    game = app.season.game
+    game = app.career.season.game
     if stopwatch.played_today() == 0 { at_faceoff = game.team.children.map(each => each.skills()) }
     if scene is not :lobby { return }
     screen = screens.draw(app)
-    check_children(screen.panel("In the lobby"), app.season, at_faceoff, stopwatch)
+    check_children(screen.panel("In the lobby"), app.career.season, at_faceoff, stopwatch)
     check_points(screen.panel("Points"), game.rival.nickname, stopwatch)
   })
 }

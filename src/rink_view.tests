@@ -3,13 +3,13 @@ import ./screens { Row }
 
 test "the banner at a whistle says who scored, if anyone did" (seed: Int) {
   var app = App { ..App.new(seed), is_help_open: false }
-  while app.season.game.phase is :choosing(_) {
-    before = copy app.season.game
+  while app.career.season.game.phase is :choosing(_) {
+    before = copy app.career.season.game
     app.pick(0)
-    app.season.game.finish_shift()
-    banner = if app.season.game.goals_for > before.goals_for {
+    app.career.finish_shift()
+    banner = if app.career.season.game.goals_for > before.goals_for {
       "G O A L !"
-    } else if app.season.game.goals_against > before.goals_against {
+    } else if app.career.season.game.goals_against > before.goals_against {
       "Elks score"
     } else {
       "Tweet!"
@@ -36,12 +36,12 @@ fn check_puck(lanes: [Row], game: Game, line: Line, has_scored: Bool) {
 test "the puck is with whoever has it, or in the right net, and nobody is drawn over" {
   set_time_limit(120s)
   var app = App { ..App.new(each(0..3)), is_help_open: false }
-  while app.season.game.phase is :choosing(_) {
-    goals = (app.season.game.goals_for, app.season.game.goals_against)
+  while app.career.season.game.phase is :choosing(_) {
+    goals = (app.career.season.game.goals_for, app.career.season.game.goals_against)
     app.pick(0)
-    while copy app.season.game.phase is :playing(line) {
-      app.season.game.play_second()
-      game = app.season.game
+    while copy app.career.season.game.phase is :playing(line) {
+      app.career.play_second()
+      game = app.career.season.game
       lanes = screens.draw(app).rows[16..21]
       check_puck(lanes, game, line, (game.goals_for, game.goals_against) != goals)
 

@@ -88,21 +88,22 @@ pub fn follow_season(coach: Coach, seed: Int, check: fn(Scene, App, Stopwatch)) 
   var stopwatch = Stopwatch { games: [] }
   for today in 0..5 {
     stopwatch.games.push(GameTimes {})
-    while copy app.season.game.phase is :choosing(three) {
+    while copy app.career.season.game.phase is :choosing(three) {
       check(:whistle, app, stopwatch)
-      choice = coach.choose(app.season.game, three, edit rng)
+      choice = coach.choose(app.career.season.game, three, edit rng)
       line = three[choice].line
       app.pick(choice)
-      while app.season.game.phase is :playing(_) {
+      while app.career.season.game.phase is :playing(_) {
         if stopwatch.played_today() % 60 == 59 { check(:shift(line), app, stopwatch) }
-        app.season.game.play_second()
+        app.career.play_second()
         stopwatch.count_second(line)
       }
 
       app.skip_to_whistle()
     }
 
-    stopwatch.games[today].goals = (app.season.game.goals_for, app.season.game.goals_against)
+    stopwatch.games[today].goals =
+      (app.career.season.game.goals_for, app.career.season.game.goals_against)
     check(:lobby, app, stopwatch)
     app.go_on()
   }

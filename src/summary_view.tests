@@ -80,9 +80,9 @@ test "the summary has every child's season, every game, and the points that they
   follow_season(coach, seed, (scene, app, stopwatch) => {
     if scene is not :summary { return }
     screen = screens.draw(app)
-    check_children(screen.panel("What the minutes"), app.season.game, stopwatch)
+    check_children(screen.panel("What the minutes"), app.career.season.game, stopwatch)
     check_games(screen.panel("Games"), stopwatch)
-    check_awards(screen.panel("At the windup"), app.season.game)
+    check_awards(screen.panel("At the windup"), app.career.season.game)
     check_score(screen.panel("Your season"), stopwatch)
     check_promise(screen.panel("Your season"), stopwatch)
   })

@@ -39,7 +39,7 @@ pub fn show(edit app: App) {
 
 fn current_screen(edit app: App) {
   if app.is_help_open { return read_help(edit app) }
-  match app.screen {
+  match app.career.page {
     :game => game_screen(edit app)
     :summary => read_summary(edit app)
   }
@@ -63,26 +63,26 @@ fn read_help(edit app: App) {
 }
 
 fn game_screen(edit app: App) {
-  bench_view.scoreboard(app.season)
-  if app.season.game.phase is :over and app.on_rink is none { return read_report(edit app) }
+  bench_view.scoreboard(app.career.season)
+  if app.career.season.game.phase is :over and app.on_rink is none { return read_report(edit app) }
 
   ui.row(height: :fixed(14), () => {
-    bench_view.children(app.season.game)
+    bench_view.children(app.career.season.game)
     ui.column(width: :fill, () => {
-      bench_view.opponents(app.season.game)
-      commentary.panel(app.season.game)
+      bench_view.opponents(app.career.season.game)
+      commentary.panel(app.career.season.game)
     })
   })
 
   if copy app.on_rink is some(line) {
     watch_shift(edit app, line)
-  } else if copy app.season.game.phase is :choosing(three) {
+  } else if copy app.career.season.game.phase is :choosing(three) {
     choose_group(edit app, three)
   }
 }
 
 fn choose_group(edit app: App, three: [Offer; 3]) {
-  offers_view.cards(app.season.game, three)
+  offers_view.cards(app.career.season.game, three)
   keys([("1 2 3", "send a group out")])
   for choice, key in ['1', '2', '3'] {
     if ui.is_pressed(:char(key)) { return app.pick(choice) }
@@ -90,10 +90,10 @@ fn choose_group(edit app: App, three: [Offer; 3]) {
 }
 
 fn watch_shift(edit app: App, line: Line) {
-  rink_view.rink(app.season.game, line)
-  is_playing = app.season.game.phase is :playing(_)
+  rink_view.rink(app.career.season.game, line)
+  is_playing = app.career.season.game.phase is :playing(_)
   if is_playing {
-    look.row(offers_view.matchup(app.season.game, line), :center)
+    look.row(offers_view.matchup(app.career.season.game, line), :center)
   }
 
   ui.spacer()
@@ -101,7 +101,7 @@ fn watch_shift(edit app: App, line: Line) {
 
   if app.is_confirming_quit { return }
   if is_playing {
-    if ui.every("second", second_of_play) { app.season.game.play_second() }
+    if ui.every("second", second_of_play) { app.career.play_second() }
   } else if ui.after("whistle", pause_at_whistle) {
     app.on_rink = none
   }
@@ -110,14 +110,14 @@ fn watch_shift(edit app: App, line: Line) {
 }
 
 fn read_report(edit app: App) {
-  report_view.report(app.season)
-  next = app.season.next_rival().map(rival => "play the {rival.town} {rival.nickname}")
+  report_view.report(app.career.season)
+  next = app.career.season.next_rival().map(rival => "play the {rival.town} {rival.nickname}")
   keys([("Enter", next else "see how the season went")])
   if ui.is_pressed(:enter) { app.go_on() }
 }
 
 fn read_summary(edit app: App) {
-  summary_view.summary(app.season)
+  summary_view.summary(app.career.season)
   keys([("n", "coach another season")])
   if ui.is_pressed(:char('n')) { app.start_another_season() }
 }

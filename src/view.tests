@@ -1,6 +1,6 @@
 // A Session runs the view with no terminal.
 import random
-import ./coaches { Coach, play_season }
+import ./coaches { Coach }
 import ./screens { squeeze }
 
 fn at_bench(seed: Int) -> App { App { ..App.new(seed), is_help_open: false } }
@@ -17,10 +17,10 @@ fn press(edit session: ui.Session, edit app: App, keys: Str) -> Text {
 // Presses the next of these numbers at each whistle, round and round, until the game is over.
 fn play_game(edit session: ui.Session, edit app: App, picks: Str) -> Text {
   var whistle = 0
-  while app.season.game.phase is not :over {
-    played = app.season.game.team.seconds_today
+  while app.career.season.game.phase is not :over {
+    played = app.career.season.game.team.seconds_today
     _ = press(edit session, edit app, "{Char(picks[whistle % picks.size])} ")
-    expect app.season.game.team.seconds_today > played
+    expect app.career.season.game.team.seconds_today > played
     whistle += 1
   }
 
@@ -73,9 +73,9 @@ test "the play-by-play starts with a rumour, and then tells of the last shift" {
 test "each number sends out the group on its card" {
   choice = each(0, 1, 2)
   var app = at_bench(1), session = ui.Session.new((80, 24))
-  :choosing(three) = copy app.season.game.phase else panic("a game starts with a choice")
+  :choosing(three) = copy app.career.season.game.phase else panic("a game starts with a choice")
   _ = press(edit session, edit app, "{choice + 1} ")
-  for id, child in app.season.game.team.children {
+  for id, child in app.career.season.game.team.children {
     expect (child.seconds_today > 0) == three[choice].line.has(id)
   }
 }
@@ -87,7 +87,7 @@ test "a shift that's watched ends as it would if it were skipped" (seed: Int) {
   while watched.on_rink is some(line) {
     // The rink is on rows 15 to 21.
     rink = text.lines()[15..22].join("\n")
-    expect line.all(id => rink.contains(watched.season.game.team.children[id].name))
+    expect line.all(id => rink.contains(watched.career.season.game.team.children[id].name))
     expect rink.count("X") == 5 and rink.count("●") == 1
     session.advance(second_of_play)
     text = screen(edit session, edit watched)
@@ -99,7 +99,7 @@ test "a shift that's watched ends as it would if it were skipped" (seed: Int) {
 test "a line's strength can be seen to fade during a long shift" {
   var app = at_bench(1), session = ui.Session.new((80, 24))
   expect press(edit session, edit app, "1").lines()[22].contains("Att 61")
-  for _ in 0..100 { app.season.game.play_second() }
+  for _ in 0..100 { app.career.play_second() }
   expect screen(edit session, edit app).lines()[22].contains("Att 47")
 }
 
@@ -124,7 +124,7 @@ test "the clock stops for the help, for the question about quitting, and in a sm
     session.advance(1s)
   }
 
-  expect app.season.game.team.seconds_today == 1
+  expect app.career.season.game.team.seconds_today == 1
 }
 
 test "a game ends with the parents' verdict, and Enter starts the next" {
@@ -152,7 +152,7 @@ test "five games end with the season's score, and n starts another season" {
   expect text.contains("48 of 50   25 from the games, and 23 for a gap of 1:56.")
   expect text.contains("Your season: 58 of 100") and text.contains("Everybody got a shift")
   expect press(edit session, edit app, "n").contains("Game 1 of 5")
-  expect app.season.game.team.seconds_this_season == 0
+  expect app.career.season.game.team.seconds_this_season == 0
 }
 
 test "benching three children costs the whole game's fairness, and breaks the promise" {
@@ -219,8 +219,8 @@ test "the last report and the summary fit, however the season was coached" (
   seed: Int,
   coach: Coach,
 ) {
-  season = play_season(coach, seed, (_, _) => {})
-  var app = App { season, is_help_open: false }, session = ui.Session.new((80, 24))
+  var app = at_bench(seed), session = ui.Session.new((80, 24))
+  coach.play_year(edit app.career)
   report = screen(edit session, edit app)
   expect report.contains("Game 5 of 5") and not report.contains("…")
   summary = press(edit session, edit app, "\r")
@@ -263,7 +263,7 @@ test "q asks at the start of a later game too, and Escape goes back to the same 
 test "q doesn't ask before the first second of a season, or after its summary" {
   var app = at_bench(1), session = ui.Session.new((80, 24))
   if each(false, true) {
-    app.season = play_season(:dutiful, 1, (_, _) => {})
+    Coach.dutiful.play_year(edit app.career)
     app.go_on()
   }
 
