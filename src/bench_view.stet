@@ -10,13 +10,13 @@ import ./team { line_size }
 pub fn scoreboard(season: Season) {
   game = season.game
   ui.row(padding: (1, 0), style: look.headline, () => {
-    ui.label("Game {season.game_number()} of {game_count}", width: :fixed(18))
+    ui.label("Year {season.year()}, Game {season.game_number()} of {game_count}", width: :fixed(20))
     ui.label(
       "Gophers  {game.goals_for} - {game.goals_against}  {game.rival.nickname}",
       align: :center,
       width: :fill,
     )
-    ui.label(game_clock(game), align: :right, width: :fixed(18))
+    ui.label(game_clock(game), align: :right, width: :fixed(20))
   })
 }
 

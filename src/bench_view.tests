@@ -13,7 +13,7 @@ fn check_scoreboard(row: Row, game: Game, stopwatch: Stopwatch) {
   }
 
   score = "Gophers {game.goals_for} - {game.goals_against} {game.rival.nickname}"
-  expect row.words() == "Game {stopwatch.games.size} of 5 {score} {time}"
+  expect row.words() == "Year 1, Game {stopwatch.games.size} of 5 {score} {time}"
 }
 
 fn check_bench(bench: Panel, scene: Scene, game: Game, stopwatch: Stopwatch) {

@@ -1,9 +1,11 @@
-// A career: one season after another, and the page that the coach has reached.
+// A career: three seasons, one after another, and the page that the coach has reached.
+import random
 import ./game { Choice, has_finished_shift }
+import ./roster { year_count }
 import ./season { Season }
 
-// The game's page includes the lobby afterwards.
-pub type Page = game | summary
+// The game's page includes the lobby afterwards. `changes` comes between two years.
+pub type Page = game | summary | changes
 
 pub type Career {
   pub readonly seed: Int,
@@ -25,7 +27,20 @@ pub fn Career.finish_shift(edit self) {
   @season.game.finish_shift()
 }
 
-// Moves on from the report of a game.
+// Moves on from the lobby, or from a page that follows it.
 pub fn Career.go_on(edit self) {
-  if @season.is_over() { @page = :summary } else { @season.start_next_game() }
+  match @page {
+    :game if @season.is_over() => @page = :summary
+    :game => @season.start_next_game()
+    :summary => @page = :changes
+    :changes => @start_next_year()
+  }
+}
+
+pub fn Career.has_next_year(self) -> Bool { @season.year() < year_count }
+
+fn Career.start_next_year(edit self) {
+  // Year 1 drew on the seed's stream 0.
+  @season = @season.next_year(random.stream(@seed, @season.year()))
+  @page = :game
 }

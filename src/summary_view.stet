@@ -12,7 +12,11 @@ const half_of_score = game_count * scoring.points_for_win
 
 pub fn summary(season: Season) {
   reports = season.reports()
-  ui.label("The season is over", style: look.headline, align: :center)
+  ui.label(
+    "The season is over: year {season.year()} of {roster.year_count}",
+    style: look.headline,
+    align: :center,
+  )
   ui.row(() => {
     ui.panel("What the minutes made of them", width: :fixed(49), padding: (1, 0), () => {
       ui.label("Child Ice time               Attack  Defence", style: look.faint)

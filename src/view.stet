@@ -3,6 +3,7 @@ import extra/term_ui as ui
 import extra/tui { Run }
 import ./app { App }
 import ./bench_view
+import ./changes_view
 import ./commentary
 import ./help_view
 import ./look { run }
@@ -42,6 +43,7 @@ fn current_screen(edit app: App) {
   match app.career.page {
     :game => game_screen(edit app)
     :summary => read_summary(edit app)
+    :changes => read_changes(edit app)
   }
 
   if ui.is_pressed(:char('?')) { app.is_help_open = true }
@@ -118,8 +120,20 @@ fn read_report(edit app: App) {
 
 fn read_summary(edit app: App) {
   summary_view.summary(app.career.season)
-  keys([("n", "coach another season")])
+  if app.career.has_next_year() {
+    keys([("Enter", "see who leaves"), ("n", "coach another season")])
+    if ui.is_pressed(:enter) { app.go_on() }
+  } else {
+    keys([("n", "coach another season")])
+  }
+
   if ui.is_pressed(:char('n')) { app.start_another_season() }
+}
+
+fn read_changes(edit app: App) {
+  changes_view.changes(app.career.season)
+  keys([("Enter", "start year {app.career.season.year() + 1}")])
+  if ui.is_pressed(:enter) { app.go_on() }
 }
 
 // The bottom row, which lists these keys and the ones that always work.

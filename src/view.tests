@@ -298,3 +298,26 @@ test "a screen of any size shows the game, or asks for more room" (columns: u8, 
   expect text.contains("Your bench") == (columns >= 80 and rows >= 24)
   if 20 <= columns < 80 and rows >= 5 { expect text.contains("Please") }
 }
+
+// Plays a year with these picks in every game, and stops at its summary.
+fn play_year(edit session: ui.Session, edit app: App, picks: Str) -> Text {
+  for _ in 0..5 {
+    _ = play_game(edit session, edit app, picks)
+    _ = press(edit session, edit app, "\r")
+  }
+
+  screen(edit session, edit app)
+}
+
+test "Enter goes from the summary to who leaves, and on to a year whose growth is its own" {
+  var app = at_bench(2), session = ui.Session.new((80, 24))
+  first = squeeze(play_year(edit session, edit app, "1"))
+  expect first.contains("year 1 of 3") and first.contains("34:42 10 → 37 10 → 37")
+  expect press(edit session, edit app, "\r").contains("Enter start year 2")
+  expect press(edit session, edit app, "\r").contains("Year 2, Game 1 of 5")
+
+  second = play_year(edit session, edit app, "1")
+  expect second.contains("year 2 of 3")
+  expect second.lines().any(row => row.contains("│ Pip ") and row.count(" 37 → ") == 2)
+  expect press(edit session, edit app, "\r\r").contains("Year 3, Game 1 of 5")
+}
