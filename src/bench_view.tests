@@ -1,5 +1,6 @@
 // These tests hold the screen against a stopwatch all season, so they don't depend on the tuning.
 import ./coaches { Coach }
+import ./roster { Year }
 import ./screens { Panel, Row, bar, clock, pace_style, squeeze }
 import ./stopwatch { Scene, Stopwatch, follow_season }
 
@@ -13,7 +14,7 @@ fn check_scoreboard(row: Row, game: Game, stopwatch: Stopwatch) {
   }
 
   score = "Gophers {game.goals_for} - {game.goals_against} {game.rival.nickname}"
-  expect row.words() == "Year 1, Game {stopwatch.games.size} of 5 {score} {time}"
+  expect row.words() == "Year {stopwatch.year}, Game {stopwatch.games.size} of 5 {score} {time}"
 }
 
 fn check_bench(bench: Panel, scene: Scene, game: Game, stopwatch: Stopwatch) {
@@ -38,9 +39,9 @@ fn check_bench(bench: Panel, scene: Scene, game: Game, stopwatch: Stopwatch) {
   }
 }
 
-fn check_opponents(panel: Panel, scene: Scene, game: Game) {
-  attack = game.unit.attack + game.rival.level
-  defence = game.unit.defence + game.rival.level
+fn check_opponents(panel: Panel, scene: Scene, game: Game, year: Year) {
+  attack = game.unit.attack + game.rival.level + 3 * (year - 1)
+  defence = game.unit.defence + game.rival.level + 3 * (year - 1)
   expect panel.title.ends_with(if scene is :whistle { "coming out" } else { "on the ice" })
   expect panel.rows.map(row => row.words()) == [
     game.unit.title,
@@ -50,14 +51,18 @@ fn check_opponents(panel: Panel, scene: Scene, game: Game) {
   ]
 }
 
-test "the scoreboard, the bench and the opponents are right all season" (seed: Int, coach: Coach) {
+test "the scoreboard, the bench and the opponents are right all season" (
+  seed: Int,
+  coach: Coach,
+  year: Year,
+) {
   set_time_limit(120s)
-  follow_season(coach, seed, (scene, app, stopwatch) => {
+  follow_season(coach, seed, year, (scene, app, stopwatch) => {
     if scene is :summary { return }
     (screen, game) = (screens.draw(app), app.career.season.game)
     check_scoreboard(screen.rows[0], game, stopwatch)
     if scene is :lobby { return }
     check_bench(screen.panel("Your bench"), scene, game, stopwatch)
-    check_opponents(screen.panel(game.rival.nickname), scene, game)
+    check_opponents(screen.panel(game.rival.nickname), scene, game, year)
   })
 }

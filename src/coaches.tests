@@ -3,6 +3,7 @@ import random { Rng }
 import ./career { Career }
 import ./game { Choice, Game }
 import ./offers { Offer }
+import ./roster { Year }
 import ./season { Season }
 
 pub type Coach = careless | ruthless | dutiful | thoughtful
@@ -60,5 +61,13 @@ pub fn Coach.play_year(self, edit career: Career) {
     } else {
       career.go_on()
     }
+  }
+}
+
+// Plays a new career as far as this year's first whistle.
+pub fn Coach.play_up_to(self, year: Year, edit career: Career) {
+  for _ in 1..year {
+    @play_year(edit career)
+    while career.season.is_over() { career.go_on() }
   }
 }

@@ -1,5 +1,6 @@
 // These tests hold the screen against a stopwatch all season, so they don't depend on the tuning.
 import ./coaches { Coach }
+import ./roster { Year }
 import ./screens { Panel, Row, bar, clock, pace_style, squeeze }
 import ./stopwatch { Stopwatch, follow_season }
 
@@ -15,16 +16,17 @@ fn check_card(card: Panel, line: Line, game: Game, stopwatch: Stopwatch) {
     expect row.style_of(time) == pace_style(stopwatch.today(id), stopwatch.played_today())
   }
 
-  check_matchup(card.rows[5], line, game)
+  check_matchup(card.rows[5], line, game, stopwatch.year)
 }
 
 // Works the figures out from the children as they are now, and not from `strength.of`.
-fn check_matchup(row: Row, line: Line, game: Game) {
+fn check_matchup(row: Row, line: Line, game: Game, year: Year) {
   pairs = line.sum(id => game.friendships.of(id).count(friend => line.has(friend))) / 2
   attack = line.sum(id => game.team.children[id].form().attack) / 5 + 3 * pairs
   defence = line.sum(id => game.team.children[id].form().defence) / 5 + 3 * pairs
-  attack_edge = signed(attack - (game.unit.defence + game.rival.level))
-  defence_edge = signed(defence - (game.unit.attack + game.rival.level))
+  level = game.rival.level + 3 * (year - 1)
+  attack_edge = signed(attack - (game.unit.defence + level))
+  defence_edge = signed(defence - (game.unit.attack + level))
   expect row.words() == "Att {attack} {attack_edge} Def {defence} {defence_edge}"
 
   for sign, style in Map.of_pairs([("+", look.good), ("-", look.bad)]) {
@@ -39,11 +41,12 @@ fn signed(points: Int) -> Text {
 test "the cards, and the strength of the line on the ice, are right all season" (
   seed: Int,
   coach: Coach,
+  year: Year,
 ) {
   set_time_limit(120s)
-  follow_season(coach, seed, (scene, app, stopwatch) => {
+  follow_season(coach, seed, year, (scene, app, stopwatch) => {
     game = app.career.season.game
-    if scene is :shift(line) { check_matchup(screens.draw(app).rows[22], line, game) }
+    if scene is :shift(line) { check_matchup(screens.draw(app).rows[22], line, game, year) }
     :choosing(three) = game.phase else return
     screen = screens.draw(app)
     for i, offer in three {

@@ -1,6 +1,8 @@
 // These tests hold the screen against a stopwatch all season, so they don't depend on the tuning.
 import ./child { Skills }
 import ./coaches { Coach }
+import ./game { Game }
+import ./roster { Year }
 import ./screens { Panel, bar, clock, squeeze }
 import ./stopwatch { Stopwatch, follow_season }
 
@@ -24,7 +26,7 @@ fn check_children(lobby: Panel, season: Season, at_faceoff: [Skills], stopwatch:
   }
 }
 
-fn check_points(points: Panel, rival: Str, stopwatch: Stopwatch) {
+fn check_points(points: Panel, game: Game, stopwatch: Stopwatch) {
   today = stopwatch.games[stopwatch.games.size - 1]
   result = match today.win_points() {
     10 => "beat"
@@ -39,14 +41,14 @@ fn check_points(points: Panel, rival: Str, stopwatch: Stopwatch) {
   }
 
   var expected: List<Text> = [
-    "Winning {today.win_points()} of 10 You {result} the {rival}.",
+    "Winning {today.win_points()} of 10 You {result} the {game.rival.nickname}.",
     "Fairness {today.fair_points()} of 5 {short} played less than 5:30.",
     "This season, {clock(stopwatch.gap())} separates the children who've played most and least.",
     "A season that ends that way gets {stopwatch.even_points()} of the 25 points for being even.",
   ]
 
   if today.benched() is some((id, seconds)) {
-    name = roster.children()[id].name
+    name = game.team.children[id].name
     expected.insert(2, "Your promise is broken: {name} played {clock(seconds)}.")
   }
 
@@ -56,15 +58,16 @@ fn check_points(points: Panel, rival: Str, stopwatch: Stopwatch) {
 test "the lobby has that game's times, gains and points, and the gap for the whole season" (
   seed: Int,
   coach: Coach,
+  year: Year,
 ) {
   set_time_limit(120s)
   var at_faceoff = List<Skills>()
-  follow_season(coach, seed, (scene, app, stopwatch) => {
+  follow_season(coach, seed, year, (scene, app, stopwatch) => {
     game = app.career.season.game
     if stopwatch.played_today() == 0 { at_faceoff = game.team.children.map(each => each.skills()) }
     if scene is not :lobby { return }
     screen = screens.draw(app)
     check_children(screen.panel("In the lobby"), app.career.season, at_faceoff, stopwatch)
-    check_points(screen.panel("Points"), game.rival.nickname, stopwatch)
+    check_points(screen.panel("Points"), game, stopwatch)
   })
 }

@@ -1,5 +1,6 @@
 import ./coaches { Coach, play_season }
 import ./offers { Offer }
+import ./stopwatch { follow_season }
 
 // The spec's rules for a whistle, from its words.
 fn check_whistle(game: Game, three: [Offer; 3]) {
@@ -24,6 +25,15 @@ test "the rules hold at every whistle of a season, however it's coached" (seed: 
   for id, child in season.game.team.children {
     expect reports.sum(report => report.seconds[id]) == child.seconds_this_season
   }
+}
+
+test "the rules hold at every whistle of the later years too" (seed: Int, coach: Coach) {
+  follow_season(coach, seed, each(2, 3), (_, app, _) => {
+    game = app.career.season.game
+    :choosing(three) = game.phase else return
+    check_whistle(game, three)
+    expect game.friendships.count_pairs_in(three[2].line) >= 1
+  })
 }
 
 test "the same seed and the same picks give the same season" {

@@ -2,7 +2,7 @@
 import random
 import ./app { App }
 import ./coaches { Coach }
-import ./roster { ChildId, team_size }
+import ./roster { ChildId, Year, team_size }
 import ./team { Line }
 
 pub data GameTimes {
@@ -13,7 +13,7 @@ pub data GameTimes {
 }
 
 // The last of the games is today's.
-pub data Stopwatch { games: List<GameTimes> }
+pub data Stopwatch { year: Year, games: List<GameTimes> }
 
 pub fn Stopwatch.played_today(self) -> Int { @games[@games.size - 1].played }
 
@@ -81,11 +81,12 @@ pub fn Stopwatch.verdict(self) -> Str {
 
 pub type Scene = whistle | shift(Line) | lobby | summary
 
-// Plays a season, and calls `check` at each whistle, every minute during the shifts, in the lobby
-// after each game, and at the end.
-pub fn follow_season(coach: Coach, seed: Int, check: fn(Scene, App, Stopwatch)) {
+// Plays a career up to this year. Then it plays that season, and calls `check` at each whistle,
+// every minute during the shifts, in the lobby after each game, and at the end.
+pub fn follow_season(coach: Coach, seed: Int, year: Year, check: fn(Scene, App, Stopwatch)) {
   var app = App { ..App.new(seed), is_help_open: false }, rng = random.stream(seed, 1)
-  var stopwatch = Stopwatch { games: [] }
+  coach.play_up_to(year, edit app.career)
+  var stopwatch = Stopwatch { year, games: [] }
   for today in 0..5 {
     stopwatch.games.push(GameTimes {})
     while copy app.career.season.game.phase is :choosing(three) {

@@ -1,12 +1,13 @@
 // These tests hold the screen against a stopwatch all season, so they don't depend on the tuning.
 import ./coaches { Coach }
 import ./rivals { Rival }
+import ./roster { Year }
 import ./screens { Panel, bar, clock }
 import ./stopwatch { Stopwatch, follow_season }
 
-fn check_children(panel: Panel, game: Game, stopwatch: Stopwatch) {
+fn check_children(panel: Panel, in_fall: [Child], game: Game, stopwatch: Stopwatch) {
   expect panel.rows[0].words() == "Child Ice time Attack Defence"
-  for id, fall in roster.children() {
+  for id, fall in in_fall {
     (was, now) = (fall.skills(), game.team.children[id].skills())
     time = "{bar(stopwatch.season(id), 5 * 900, 14)} {clock(stopwatch.season(id))}"
     expect panel.rows[id + 1].words()
@@ -23,11 +24,12 @@ fn check_games(panel: Panel, stopwatch: Stopwatch) {
   }
 }
 
-fn check_awards(panel: Panel, game: Game) {
-  gains = game.team.children.map(
-    each => (each.skills().attack - each.talent.attack)
-      + (each.skills().defence - each.talent.defence)
-  )
+fn check_awards(panel: Panel, in_fall: [Child], game: Game) {
+  gains = roster.ids().map(id => {
+    (was, now) = (in_fall[id].skills(), game.team.children[id].skills())
+    (now.attack - was.attack) + (now.defence - was.defence)
+  })
+
   pairs = roster.ids().sum(id => game.friendships.of(id).size) / 2
   text = panel.rows.map(row => row.words()).join(" ")
   expect roster.ids().any(
@@ -53,12 +55,12 @@ fn check_score(panel: Panel, stopwatch: Stopwatch) {
   expect panel.rows.any(row => row.words() == stopwatch.verdict())
 }
 
-fn check_promise(panel: Panel, stopwatch: Stopwatch) {
+fn check_promise(panel: Panel, children: [Child], stopwatch: Stopwatch) {
   var expected = List<Text>(), least = Int.max_value()
   for i, game in stopwatch.games {
     if game.benched() is some((id, seconds)) and seconds < least {
       least = seconds
-      (name, rival) = (roster.children()[id].name, Rival.all[i].nickname)
+      (name, rival) = (children[id].name, Rival.all[i].nickname)
       expected = ["Your promise is broken: {name} played {clock(seconds)} against the {rival}."]
     }
   }
@@ -75,15 +77,18 @@ fn check_promise(panel: Panel, stopwatch: Stopwatch) {
 test "the summary has every child's season, every game, and the points that they add up to" (
   seed: Int,
   coach: Coach,
+  year: Year,
 ) {
   set_time_limit(120s)
-  follow_season(coach, seed, (scene, app, stopwatch) => {
+  var in_fall = List<Child>()
+  follow_season(coach, seed, year, (scene, app, stopwatch) => {
+    if in_fall.is_empty() { in_fall.extend(app.career.season.game.team.children) }
     if scene is not :summary { return }
     screen = screens.draw(app)
-    check_children(screen.panel("What the minutes"), app.career.season.game, stopwatch)
+    check_children(screen.panel("What the minutes"), in_fall, app.career.season.game, stopwatch)
     check_games(screen.panel("Games"), stopwatch)
-    check_awards(screen.panel("At the windup"), app.career.season.game)
+    check_awards(screen.panel("At the windup"), in_fall, app.career.season.game)
     check_score(screen.panel("Your season"), stopwatch)
-    check_promise(screen.panel("Your season"), stopwatch)
+    check_promise(screen.panel("Your season"), in_fall, stopwatch)
   })
 }

@@ -1,6 +1,7 @@
 // A Session runs the view with no terminal.
 import random
 import ./coaches { Coach }
+import ./roster { Year }
 import ./screens { squeeze }
 
 fn at_bench(seed: Int) -> App { App { ..App.new(seed), is_help_open: false } }
@@ -218,8 +219,10 @@ test "45 for fairness is a promise kept, and two wins with two losses isn't a wi
 test "the last report and the summary fit, however the season was coached" (
   seed: Int,
   coach: Coach,
+  year: Year,
 ) {
   var app = at_bench(seed), session = ui.Session.new((80, 24))
+  coach.play_up_to(year, edit app.career)
   coach.play_year(edit app.career)
   report = screen(edit session, edit app)
   expect report.contains("Game 5 of 5") and not report.contains("…")
