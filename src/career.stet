@@ -2,16 +2,19 @@
 import random
 import ./game { Choice, has_finished_shift }
 import ./roster { year_count }
+import ./scoring { Report }
 import ./season { Season }
 
 // The game's page includes the lobby afterwards. `changes` comes between two years.
-pub type Page = game | summary | changes
+pub type Page = game | summary | changes | career
 
 pub type Career {
   pub readonly seed: Int,
   // The season that's being played, or that has just ended.
   pub readonly season: Season,
   pub readonly page: Page = :game,
+  pub readonly children_who_quit: Size = 0,
+  earlier_years: List<List<Report>> = [],
 }
 
 // The same seed and the same picks give the same career.
@@ -32,14 +35,23 @@ pub fn Career.go_on(edit self) {
   match @page {
     :game if @season.is_over() => @page = :summary
     :game => @season.start_next_game()
-    :summary => @page = :changes
+    :summary => @page = if @has_next_year() { :changes } else { :career }
     :changes => @start_next_year()
+    :career => panic("the career is over")
   }
 }
 
 pub fn Career.has_next_year(self) -> Bool { @season.year() < year_count }
 
+// The finished games of each year so far.
+pub fn Career.years(self) -> List<List<Report>> { @earlier_years + [@season.reports()] }
+
+pub fn Career.total(self) -> Int { @years().sum(reports => scoring.score(reports).total()) }
+
 fn Career.start_next_year(edit self) {
+  @earlier_years.push(@season.reports())
+  @children_who_quit += roster.ids().count(id => @season.departure(id) is some(:quits(_)))
+
   // Year 1 drew on the seed's stream 0.
   @season = @season.next_year(random.stream(@seed, @season.year()))
   @page = :game

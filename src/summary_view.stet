@@ -97,7 +97,7 @@ fn improvement(child: Child) -> Int {
   skills.attack + skills.defence - fall.attack - fall.defence
 }
 
-fn record(reports: [Report]) -> Text {
+pub fn record(reports: [Report]) -> Text {
   (won, lost) = (scoring.wins(reports), scoring.losses(reports))
   "Won {won}, lost {lost} and tied {reports.size - won - lost}."
 }
@@ -108,7 +108,7 @@ fn evenness(reports: [Report]) -> Text {
   "{in_games} from the games, and {scoring.evenness_points(reports)} for a gap of {gap}."
 }
 
-fn title_and_story(verdict: Verdict) -> (Str, Str) {
+pub fn title_and_story(verdict: Verdict) -> (Str, Str) {
   match verdict {
     :coach_of_the_year => (
       "Coach of the Year",

@@ -3,6 +3,7 @@ import extra/term_ui as ui
 import extra/tui { Run }
 import ./app { App }
 import ./bench_view
+import ./career_view
 import ./changes_view
 import ./commentary
 import ./help_view
@@ -44,6 +45,7 @@ fn current_screen(edit app: App) {
     :game => game_screen(edit app)
     :summary => read_summary(edit app)
     :changes => read_changes(edit app)
+    :career => read_career(edit app)
   }
 
   if ui.is_pressed(:char('?')) { app.is_help_open = true }
@@ -120,13 +122,9 @@ fn read_report(edit app: App) {
 
 fn read_summary(edit app: App) {
   summary_view.summary(app.career.season)
-  if app.career.has_next_year() {
-    keys([("Enter", "see who leaves"), ("n", "coach another season")])
-    if ui.is_pressed(:enter) { app.go_on() }
-  } else {
-    keys([("n", "coach another season")])
-  }
-
+  next = if app.career.has_next_year() { "see who leaves" } else { "see your career" }
+  keys([("Enter", next), ("n", "coach another season")])
+  if ui.is_pressed(:enter) { app.go_on() }
   if ui.is_pressed(:char('n')) { app.start_another_season() }
 }
 
@@ -134,6 +132,12 @@ fn read_changes(edit app: App) {
   changes_view.changes(app.career.season)
   keys([("Enter", "start year {app.career.season.year() + 1}")])
   if ui.is_pressed(:enter) { app.go_on() }
+}
+
+fn read_career(edit app: App) {
+  career_view.career(app.career)
+  keys([("n", "coach another season")])
+  if ui.is_pressed(:char('n')) { app.start_another_season() }
 }
 
 // The bottom row, which lists these keys and the ones that always work.
