@@ -3,11 +3,15 @@ import ./career { Career }
 import ./game { Choice, has_finished_shift }
 import ./team { Line }
 
+// What the coach is being asked to confirm.
+pub type Question = quit | new_career
+
 pub data App {
   career: Career,
   // The help covers the screen, and stops the clock. The program starts with it open.
   is_help_open: Bool = true,
-  is_confirming_quit: Bool = false,
+  question: Question? = none,
+  has_unsaved_picks: Bool = false,
   // The children who are shown on the rink. They stay for a moment after the whistle.
   on_rink: Line? = none,
 }
@@ -24,6 +28,7 @@ pub fn App.pick(edit self, choice: Choice) {
   @career.pick(choice)
   :playing(line) = @career.season.game.phase else panic("a pick starts a shift")
   @on_rink = line
+  @has_unsaved_picks = true
 }
 
 pub fn App.skip_to_whistle(edit self) {
@@ -35,13 +40,10 @@ pub fn App.skip_to_whistle(edit self) {
 
 pub fn App.go_on(edit self) { @career.go_on() }
 
-pub fn App.start_another_season(edit self) {
-  self = App { career: Career.new(random_seed()), is_help_open: false }
+pub fn App.start_new_career(edit self) {
+  self = App { career: Career.new(random_seed(), @career.best()), is_help_open: false }
 }
 
-// Nothing is saved, so quitting now would throw this away.
-pub fn App.is_mid_season(self) -> Bool {
-  @career.season.game.team.seconds_this_season > 0 and @career.page is not :summary
-}
+pub fn App.would_lose_picks(self) -> Bool { @has_unsaved_picks and not @career.is_finished() }
 
 pub fn random_seed() -> Int { Random.below(1_000_000_000) }

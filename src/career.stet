@@ -15,10 +15,14 @@ pub type Career {
   pub readonly page: Page = :game,
   pub readonly children_who_quit: Size = 0,
   earlier_years: List<List<Report>> = [],
+  // The best total of the careers that were finished before this one.
+  pub readonly earlier_best: Int?,
 }
 
 // The same seed and the same picks give the same career.
-pub fn Career.new(seed: Int) -> Career { Career { seed, season: Season.new(seed) } }
+pub fn Career.new(seed: Int, earlier_best: Int? = none) -> Career {
+  Career { seed, season: Season.new(seed), earlier_best }
+}
 
 pub fn Career.pick(edit self, choice: Choice) { @season.game.pick(choice) }
 
@@ -43,10 +47,26 @@ pub fn Career.go_on(edit self) {
 
 pub fn Career.has_next_year(self) -> Bool { @season.year() < year_count }
 
+pub fn Career.is_finished(self) -> Bool { not @has_next_year() and @page is not :game }
+
 // The finished games of each year so far.
 pub fn Career.years(self) -> List<List<Report>> { @earlier_years + [@season.reports()] }
 
 pub fn Career.total(self) -> Int { @years().sum(reports => scoring.score(reports).total()) }
+
+// The best total of any finished career, including this one.
+pub fn Career.best(self) -> Int? {
+  // The best is never lost or lowered, and a career that's given up never sets it.
+  claim if @earlier_best is some(earlier) { result is some(best) and best >= earlier }
+  claim if @is_finished() {
+    result is some(best) and best >= @total() and (best == @total() or best == @earlier_best)
+  } else {
+    result == @earlier_best
+  }
+
+  if not @is_finished() { return @earlier_best }
+  if @earlier_best is some(earlier) { max(earlier, @total()) } else { @total() }
+}
 
 fn Career.start_next_year(edit self) {
   @earlier_years.push(@season.reports())

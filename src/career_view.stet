@@ -27,6 +27,7 @@ pub fn career(career: Career) {
     () => {
       fact("Children who quit", "{career.children_who_quit}")
       fact("Seed", "{career.seed}")
+      fact("Best finished career", out_of_all(career.best() else panic("this career is finished")))
     },
   )
 

@@ -49,5 +49,9 @@ test "the career page has each year, the total, how many quit and the seed" (
   expect screen.panel("Year by year").rows[1..].map(row => row.words()) == years.map(year_row)
   totals = screen.panel("Your career:")
   expect totals.title == "Your career: {years.sum(points)} of 300"
-  expect totals.rows.map(row => row.words()) == ["Children who quit {quit}", "Seed {seed}"]
+  expect totals.rows.map(row => row.words()) == [
+    "Children who quit {quit}",
+    "Seed {seed}",
+    "Best finished career {years.sum(points)} of 300",
+  ]
 }

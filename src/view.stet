@@ -33,10 +33,14 @@ pub fn show(edit app: App) {
   })
 
   if ui.is_pressed(:char('q')) {
-    if app.is_mid_season() { app.is_confirming_quit = true } else { ui.quit() }
+    if app.would_lose_picks() { app.question = :quit } else { ui.quit() }
   }
 
-  if app.is_confirming_quit { confirm_quit(edit app) }
+  match app.question {
+    some(:quit) => confirm_quit(edit app)
+    some(:new_career) => confirm_new_career(edit app)
+    none => {}
+  }
 }
 
 fn current_screen(edit app: App) {
@@ -53,12 +57,23 @@ fn current_screen(edit app: App) {
 
 fn confirm_quit(edit app: App) {
   ui.dialog("quit", "Leave the rink?", width: :fixed(36), () => {
-    ui.label(" This season won't be saved.")
+    ui.label(" Your latest picks aren't saved.")
     look.row(key_hints([("y", "quit"), ("n", "keep coaching")]))
     if ui.is_pressed(:char('y')) { ui.quit() }
-    if ui.is_pressed(:char('n')) or ui.is_pressed(:escape) { app.is_confirming_quit = false }
+    if is_declined() { app.question = none }
   })
 }
+
+fn confirm_new_career(edit app: App) {
+  ui.dialog("new career", "Start a new career?", width: :fixed(48), () => {
+    ui.label(" This one isn't finished, and will be lost.")
+    look.row(key_hints([("y", "start again"), ("n", "keep coaching")]))
+    if ui.is_pressed(:char('y')) { app.start_new_career() }
+    if is_declined() { app.question = none }
+  })
+}
+
+fn is_declined() -> Bool { ui.is_pressed(:char('n')) or ui.is_pressed(:escape) }
 
 fn read_help(edit app: App) {
   help_view.help()
@@ -103,7 +118,7 @@ fn watch_shift(edit app: App, line: Line) {
   ui.spacer()
   keys([("Space", "skip to the whistle")])
 
-  if app.is_confirming_quit { return }
+  if app.question is not none { return }
   if is_playing {
     if ui.every("second", second_of_play) { app.career.play_second() }
   } else if ui.after("whistle", pause_at_whistle) {
@@ -123,9 +138,9 @@ fn read_report(edit app: App) {
 fn read_summary(edit app: App) {
   summary_view.summary(app.career.season)
   next = if app.career.has_next_year() { "see who leaves" } else { "see your career" }
-  keys([("Enter", next), ("n", "coach another season")])
+  keys([("Enter", next), ("n", "new career")])
   if ui.is_pressed(:enter) { app.go_on() }
-  if ui.is_pressed(:char('n')) { app.start_another_season() }
+  offer_new_career(edit app)
 }
 
 fn read_changes(edit app: App) {
@@ -136,8 +151,13 @@ fn read_changes(edit app: App) {
 
 fn read_career(edit app: App) {
   career_view.career(app.career)
-  keys([("n", "coach another season")])
-  if ui.is_pressed(:char('n')) { app.start_another_season() }
+  keys([("n", "new career")])
+  offer_new_career(edit app)
+}
+
+fn offer_new_career(edit app: App) {
+  if not ui.is_pressed(:char('n')) { return }
+  if app.career.is_finished() { app.start_new_career() } else { app.question = :new_career }
 }
 
 // The bottom row, which lists these keys and the ones that always work.

@@ -53,6 +53,15 @@ fn SeasonScreens.expect_result(self, winning: Int, fairness: Int, verdict: Str) 
   expect words.contains("│ {verdict} │")
 }
 
+// Plays a new career as far as year 3's summary.
+fn finish_career(edit app: App, coach: Coach) {
+  app.pick(0)
+  app.skip_to_whistle()
+  coach.play_up_to(3, edit app.career)
+  coach.play_year(edit app.career)
+  app.go_on()
+}
+
 test "a whistle shows the children, the opponents and three groups" {
   var app = at_bench(1), session = ui.Session.new((80, 24))
   text = press(edit session, edit app, "1 2 ")
@@ -140,7 +149,7 @@ test "a game ends with the parents' verdict, and Enter starts the next" {
   expect next.contains("Game 2 of 5") and next.contains("Gophers  0 - 0  Badgers")
 }
 
-test "five games end with the season's score, and n starts another season" {
+test "five games end with the season's score, and n and y start another career" {
   var app = at_bench(1), session = ui.Session.new((80, 24)), text = Text()
   for _ in 0..5 {
     _ = play_game(edit session, edit app, "1")
@@ -152,7 +161,7 @@ test "five games end with the season's score, and n starts another season" {
   expect text.contains("10 of 50   Won 0, lost 3 and tied 2.")
   expect text.contains("48 of 50   25 from the games, and 23 for a gap of 1:56.")
   expect text.contains("Your season: 58 of 100") and text.contains("Everybody got a shift")
-  expect press(edit session, edit app, "n").contains("Game 1 of 5")
+  expect press(edit session, edit app, "ny").contains("Year 1, Game 1 of 5")
   expect app.career.season.game.team.seconds_this_season == 0
 }
 
@@ -263,11 +272,11 @@ test "q asks at the start of a later game too, and Escape goes back to the same 
   expect screen(edit session, edit app) == whistle and not session.has_quit()
 }
 
-test "q doesn't ask before the first second of a season, or after its summary" {
+test "q doesn't ask before a career's first pick, or from year 3's summary on" {
   var app = at_bench(1), session = ui.Session.new((80, 24))
-  if each(false, true) {
-    Coach.dutiful.play_year(edit app.career)
-    app.go_on()
+  if each(none, "", "\r", "n") is some(keys) {
+    finish_career(edit app, :dutiful)
+    _ = press(edit session, edit app, keys)
   }
 
   _ = press(edit session, edit app, "q")
@@ -323,4 +332,47 @@ test "Enter goes from the summary to who leaves, and on to a year whose growth i
   expect second.contains("year 2 of 3")
   expect second.lines().any(row => row.contains("│ Pip ") and row.count(" 37 → ") == 2)
   expect press(edit session, edit app, "\r\r").contains("Year 3, Game 1 of 5")
+}
+
+test "q asks after the first pick, and between years, if nothing is being saved" {
+  var app = at_bench(1), session = ui.Session.new((80, 24))
+  _ = press(edit session, edit app, "1")
+  if each(none, "\r", "\r\r", "\r\r\r") is some(keys) {
+    app.skip_to_whistle()
+    Coach.dutiful.play_year(edit app.career)
+    _ = press(edit session, edit app, keys)
+  }
+
+  asked = press(edit session, edit app, "q")
+  expect asked.contains("Your latest picks aren't saved.") and not session.has_quit()
+}
+
+test "n asks before it gives up a career, which then doesn't count as the best" {
+  var app = at_bench(2), session = ui.Session.new((80, 24))
+  Coach.dutiful.play_up_to(each(1, 2), edit app.career)
+  Coach.dutiful.play_year(edit app.career)
+  summary = press(edit session, edit app, "\r")
+  asked = press(edit session, edit app, "n")
+  expect asked.contains("Start a new career?") and not asked.contains("…")
+
+  // Enter doesn't reach the summary behind the question.
+  expect press(edit session, edit app, "\rn") == summary
+  expect press(edit session, edit app, "ny").contains("Year 1, Game 1 of 5")
+  expect app.career.seed != 2 and app.career.best() is none
+}
+
+test "n after year 3 starts again without asking, and the best total is kept until it's beaten" {
+  var app = at_bench(2), session = ui.Session.new((80, 24))
+  (first, second) = each((Coach.dutiful, Coach.ruthless), (Coach.ruthless, Coach.dutiful))
+  finish_career(edit app, first)
+  earlier = app.career.total()
+  Random.below.answer_next(5)
+  expect press(edit session, edit app, each("n", "\rn")).contains("Year 1, Game 1 of 5")
+  expect app.career.seed == 5 and app.career.season.game.team.children == roster.children()
+
+  finish_career(edit app, second)
+  (page, total) = (squeeze(press(edit session, edit app, "\r")), app.career.total())
+  expect (total > earlier) == (second is :dutiful)
+  expect page.contains("Your career: {total} of 300")
+  expect page.contains("Best finished career {max(earlier, total)} of 300")
 }
