@@ -8,8 +8,12 @@ import ./season { Season }
 // The game's page includes the lobby afterwards. `changes` comes between two years.
 pub type Page = game | summary | changes | career
 
+// All that the coach does to a career. The rest follows from the seed.
+pub type Move = pick(Choice) | go_on
+
 pub type Career {
   pub readonly seed: Int,
+  pub readonly moves: List<Move> = [],
   // The season that's being played, or that has just ended.
   pub readonly season: Season,
   pub readonly page: Page = :game,
@@ -24,7 +28,24 @@ pub fn Career.new(seed: Int, earlier_best: Int? = none) -> Career {
   Career { seed, season: Season.new(seed), earlier_best }
 }
 
-pub fn Career.pick(edit self, choice: Choice) { @season.game.pick(choice) }
+// Makes a move, and plays any shift that it starts to the end. Returns false if it can't be made.
+pub fn Career.replay(edit self, move: Move) -> Bool {
+  match move {
+    :pick(choice) if @season.game.phase is :choosing(_) => {
+      @pick(choice)
+      @finish_shift()
+    }
+    :go_on if @season.game.phase is :over and @page is not :career => @go_on()
+    else => return false
+  }
+
+  true
+}
+
+pub fn Career.pick(edit self, choice: Choice) {
+  @season.game.pick(choice)
+  @moves.push(:pick(choice))
+}
 
 pub fn Career.play_second(edit self) { @season.game.play_second() }
 
@@ -43,6 +64,8 @@ pub fn Career.go_on(edit self) {
     :changes => @start_next_year()
     :career => panic("the career is over")
   }
+
+  @moves.push(:go_on)
 }
 
 pub fn Career.has_next_year(self) -> Bool { @season.year() < year_count }
