@@ -1,0 +1,100 @@
+// The file that a career is kept in, which only one copy of the program may use at a time.
+//
+// The lock is on the save itself, so it holds under any name for the file, and needs no access to
+// anything beside it. Each save replaces the file, so its writer then has to lock the new one.
+import io
+import system { FsError }
+import tasks
+import ./career { Career }
+import ./save
+
+// Far longer than a copy takes to lock the file that it has just written.
+const time_to_relock = 250ms
+
+// The longest that the screen may freeze while another copy has its turn.
+const time_to_wait = 1s
+
+pub type Refusal = in_use | other_seed(Int) | unreadable(save.Unreadable) | cannot_read(FsError)
+
+pub type SaveFile {
+  pub readonly path: Path,
+  locked: io.File? = none,
+  // What the file may hold if nobody else has changed it. A save that fails may still have been
+  // written, so there can be several.
+  versions: List<List<u8>> = [],
+}
+
+pub fn SaveFile.new(take path: Path) -> SaveFile { SaveFile { path } }
+
+// Takes the file for this copy, and returns its career, or none if there's no file yet.
+pub fn SaveFile.resume(edit self, seed: Int?) -> Career? {
+  contents = try (@lock_and_read() catch io.Error(e) { fail refusal(e.reason) })
+  career = save.decode(contents) catch why { fail Refusal.unreadable(why) }
+  if seed is some(wanted) and wanted != career.seed { fail Refusal.other_seed(career.seed) }
+  @versions = [contents]
+  career
+}
+
+fn refusal(reason: FsError) -> Refusal {
+  match reason {
+    :busy => :in_use
+    :too_large | :not_file => :unreadable(:not_a_save)
+    else => :cannot_read(reason)
+  }
+}
+
+fn SaveFile.lock_and_read(edit self) -> List<u8>? {
+  // A folder that can't be entered is one that can't be written. If there's a save in it after all,
+  // `write` won't replace it.
+  stat = try (io.stat(@path) catch io.Error { reason: :denied, .. } { none })
+  if stat.kind is not :file { fail io.error(@path, :not_file) }
+
+  // A save that's read-only can still be played on from, though it can't be kept from other copies.
+  var is_writable = true
+  file = @open_to_lock() catch io.Error { reason: :denied | :read_only, .. } {
+    is_writable = false
+    io.open(@path)
+  }
+
+  // A copy that's running may have only just written this file, so it gets time to lock it.
+  _ = tasks.sleep(time_to_relock)
+  file.lock(0s, shared: not is_writable)
+  if not @is_at_path(file) { fail io.error(@path, :busy) }
+
+  contents = file.read_all(save.max_bytes)
+  if is_writable { @locked = file }
+  contents
+}
+
+// If this fails, the last good save survives. It fails with :busy if another copy has the file, and
+// with :changed if something else has been put there.
+pub fn SaveFile.write(edit self, career: Career) {
+  contents = save.encode(career)
+  @keep_locked(0s)
+  io.update(@path, save.max_bytes, time_to_wait, found => {
+    if found is some(there) and not @versions.any(version => version == there) {
+      @locked = none  // It isn't this copy's to keep.
+      fail io.error(@path, :changed)
+    }
+
+    @versions.push(contents)
+    contents
+  })
+
+  @versions = [contents]
+  @keep_locked(time_to_wait)
+}
+
+// Locks whichever file is at the path now, if there is one.
+fn SaveFile.keep_locked(edit self, wait: Duration) {
+  if @locked is some(held) and @is_at_path(held) { return }
+  file = @open_to_lock() catch io.Error { reason: :missing, .. } { return }
+  file.lock(wait)
+  @locked = file
+}
+
+fn SaveFile.open_to_lock(self) -> io.File { io.open_to_write(@path, create: false, durable: false) }
+
+fn SaveFile.is_at_path(self, file: io.File) -> Bool {
+  io.stat(@path) is some(named) and named.is_same_file(file.stat())
+}
