@@ -1,4 +1,5 @@
 // The state of the interface. This module knows nothing about the screen.
+import system { FsError }
 import ./career { Career }
 import ./game { Choice, has_finished_shift }
 import ./team { Line }
@@ -12,6 +13,9 @@ pub data App {
   is_help_open: Bool = true,
   question: Question? = none,
   has_unsaved_picks: Bool = false,
+  // Whether the career has moved on since the last attempt to save it, and why that one failed.
+  is_save_due: Bool = false,
+  save_failure: FsError? = none,
   // The children who are shown on the rink. They stay for a moment after the whistle.
   on_rink: Line? = none,
 }
@@ -29,6 +33,7 @@ pub fn App.pick(edit self, choice: Choice) {
   :playing(line) = @career.season.game.phase else panic("a pick starts a shift")
   @on_rink = line
   @has_unsaved_picks = true
+  @is_save_due = true
 }
 
 pub fn App.skip_to_whistle(edit self) {
@@ -38,10 +43,23 @@ pub fn App.skip_to_whistle(edit self) {
   @on_rink = none
 }
 
-pub fn App.go_on(edit self) { @career.go_on() }
+pub fn App.go_on(edit self) {
+  @career.go_on()
+  @is_save_due = true
+}
 
 pub fn App.start_new_career(edit self) {
-  self = App { career: Career.new(random_seed(), @career.best()), is_help_open: false }
+  self = App {
+    career: Career.new(random_seed(), @career.best()),
+    is_help_open: false,
+    is_save_due: true,
+  }
+}
+
+pub fn App.record_save(edit self, failure: FsError?) {
+  @is_save_due = false
+  @save_failure = failure
+  if failure is none { @has_unsaved_picks = false }
 }
 
 pub fn App.would_lose_picks(self) -> Bool { @has_unsaved_picks and not @career.is_finished() }

@@ -4,15 +4,20 @@
 import cli
 import io
 import screen_io { ScreenIo }
+import system
 import terminal
 import extra/term_ui as ui
 import ./app { App, random_seed }
+import ./save_file { SaveFile }
+import ./saving { Lender, Shelf }
 import ./view
 
 // Coach a youth hockey team, and give every child a fair share of the ice.
 data Options is cli.Cli {
-  // Plays the season that has this number, and not a random one.
+  // Plays the career that has this number, and not a random one. It's saved only with --save.
   seed: Int?,
+  // Keeps the career in this file.
+  save: cli.File?,
 }
 
 // How long the program has to finish after a signal such as SIGTERM.
@@ -23,6 +28,7 @@ fn run_on_screen(edit app: App) -> ui.Ending {
   (ending, received) = terminal.full_screen(time_to_stop, screen => with ScreenIo = screen.io() {
     ui.run(edit app, (edit draft, edit provider) => with ui.View = edit provider {
       view.show(edit draft)
+      saving.save_if_due(edit draft)
     })
   })
 
@@ -31,10 +37,18 @@ fn run_on_screen(edit app: App) -> ui.Ending {
   ending
 }
 
-fn main() -> u8 {
+pub fn main() -> u8 {
   options = cli.read<Options>("shift") catch e { return cli.report(e) }
-  var app = App.new(options.seed else random_seed())
-  ending = run_on_screen(edit app) catch e {
+  var file = options.save.map(named => SaveFile.new(named.path()))
+  var app = if edit file is some(kept) {
+    saving.start(edit kept, options.seed) catch why {
+      return io.report(1, "shift: {kept.path}: {system.unquoted_line("{why}")}")
+    }
+  } else {
+    App.new(options.seed else random_seed())
+  }
+
+  ending = with Lender = Shelf { file } { run_on_screen(edit app) } catch e {
     return io.report(1, "shift: can't use the terminal: {e}")
   }
 

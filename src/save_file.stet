@@ -16,6 +16,17 @@ const time_to_wait = 1s
 
 pub type Refusal = in_use | other_seed(Int) | unreadable(save.Unreadable) | cannot_read(FsError)
 
+pub Refusal is Shown {
+  fn text(self) -> Text {
+    match self {
+      :in_use => "another copy of the game is using it"
+      :other_seed(seed) => "its career has seed {seed}, which doesn't match --seed"
+      :unreadable(why) => why.reason
+      :cannot_read(reason) => "{reason}"
+    }
+  }
+}
+
 pub type SaveFile {
   pub readonly path: Path,
   locked: io.File? = none,
@@ -70,7 +81,9 @@ fn SaveFile.lock_and_read(edit self) -> List<u8>? {
 // with :changed if something else has been put there.
 pub fn SaveFile.write(edit self, career: Career) {
   contents = save.encode(career)
-  @keep_locked(0s)
+
+  // Until this copy has had a file, any that's there is another's, which it mustn't lock out.
+  if not @versions.is_empty() { @keep_locked(0s) }
   io.update(@path, save.max_bytes, time_to_wait, found => {
     if found is some(there) and not @versions.any(version => version == there) {
       @locked = none  // It isn't this copy's to keep.

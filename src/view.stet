@@ -1,4 +1,5 @@
 // Which screen is shown, and what each key does.
+import system { FsError }
 import extra/term_ui as ui
 import extra/tui { Run }
 import ./app { App }
@@ -77,7 +78,7 @@ fn is_declined() -> Bool { ui.is_pressed(:char('n')) or ui.is_pressed(:escape) }
 
 fn read_help(edit app: App) {
   help_view.help()
-  look.row(key_hints([("Enter", "go to the bench"), ("q", "quit")]))
+  bottom_row(app, [("Enter", "go to the bench"), ("q", "quit")])
   if ui.is_pressed(:enter) or ui.is_pressed(:escape) { app.is_help_open = false }
 }
 
@@ -102,7 +103,7 @@ fn game_screen(edit app: App) {
 
 fn choose_group(edit app: App, three: [Offer; 3]) {
   offers_view.cards(app.career.season.game, three)
-  keys([("1 2 3", "send a group out")])
+  keys(app, [("1 2 3", "send a group out")])
   for choice, key in ['1', '2', '3'] {
     if ui.is_pressed(:char(key)) { return app.pick(choice) }
   }
@@ -116,7 +117,7 @@ fn watch_shift(edit app: App, line: Line) {
   }
 
   ui.spacer()
-  keys([("Space", "skip to the whistle")])
+  keys(app, [("Space", "skip to the whistle")])
 
   if app.question is not none { return }
   if is_playing {
@@ -131,27 +132,27 @@ fn watch_shift(edit app: App, line: Line) {
 fn read_report(edit app: App) {
   report_view.report(app.career.season)
   next = app.career.season.next_rival().map(rival => "play the {rival.town} {rival.nickname}")
-  keys([("Enter", next else "see how the season went")])
+  keys(app, [("Enter", next else "see how the season went")])
   if ui.is_pressed(:enter) { app.go_on() }
 }
 
 fn read_summary(edit app: App) {
   summary_view.summary(app.career.season)
   next = if app.career.has_next_year() { "see who leaves" } else { "see your career" }
-  keys([("Enter", next), ("n", "new career")])
+  keys(app, [("Enter", next), ("n", "new career")])
   if ui.is_pressed(:enter) { app.go_on() }
   offer_new_career(edit app)
 }
 
 fn read_changes(edit app: App) {
   changes_view.changes(app.career.season)
-  keys([("Enter", "start year {app.career.season.year() + 1}")])
+  keys(app, [("Enter", "start year {app.career.season.year() + 1}")])
   if ui.is_pressed(:enter) { app.go_on() }
 }
 
 fn read_career(edit app: App) {
   career_view.career(app.career)
-  keys([("n", "new career")])
+  keys(app, [("n", "new career")])
   offer_new_career(edit app)
 }
 
@@ -160,8 +161,25 @@ fn offer_new_career(edit app: App) {
   if app.career.is_finished() { app.start_new_career() } else { app.question = :new_career }
 }
 
-// The bottom row, which lists these keys and the ones that always work.
-fn keys(own: [(Str, Str)]) { look.row(key_hints(own + [("?", "help"), ("q", "quit")])) }
+// Lists these keys and the ones that always work.
+fn keys(app: App, own: [(Str, Str)]) { bottom_row(app, own + [("?", "help"), ("q", "quit")]) }
+
+fn bottom_row(app: App, hints: [(Str, Str)]) {
+  ui.row(() => {
+    look.row(key_hints(hints))
+    if app.save_failure is some(reason) {
+      ui.label("Not saved: {in_brief(reason)} ", style: look.bad, align: :right, width: :fill)
+    }
+  })
+}
+
+table in_brief(reason: FsError) -> Str {
+  :full                   => "disk is full"
+  :missing or :not_folder => "no folder"
+  :busy                   => "file in use"
+  :changed                => "file changed"
+  else                    => "can't write"
+}
 
 fn key_hints(hints: [(Str, Str)]) -> List<Run> {
   hints.flat_map(((key, action)) => [run(" {key} ", look.accent), run("{action}  ", look.faint)])

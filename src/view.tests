@@ -376,3 +376,21 @@ test "n after year 3 starts again without asking, and the best total is kept unt
   expect page.contains("Your career: {total} of 300")
   expect page.contains("Best finished career {max(earlier, total)} of 300")
 }
+
+test "every page has room to say that saving has failed, and why" {
+  var app = App.new(1), session = ui.Session.new((80, 24))
+  reason = each(FsError.full, :missing, :busy, :changed, :denied)
+  app.record_save(reason)
+  var pages = ["", "\r", "1"].map(keys => press(edit session, edit app, keys))
+  app.skip_to_whistle()
+  while app.career.page is not :career {
+    if not app.career.replay(:pick(0)) {
+      pages.push(screen(edit session, edit app))
+      app.go_on()
+    }
+  }
+
+  for page in pages + [screen(edit session, edit app)] {
+    expect squeeze(page.lines()[23]).ends_with("q quit Not saved: {in_brief(reason)}")
+  }
+}

@@ -1,0 +1,38 @@
+// Keeps the save up to date as the game is played.
+import ./app { App, random_seed }
+import ./save_file { Refusal, SaveFile }
+
+// Resumes the career in the file, or starts one there.
+pub fn start(edit file: SaveFile, seed: Int?) -> App {
+  if file.resume(seed) is some(career) { return App { career } }
+  var app = App.new(seed else random_seed())
+  save(edit file, edit app)
+
+  // Another copy has started a career there since this one looked.
+  if app.save_failure is some(:busy | :changed) { fail Refusal.in_use }
+  app
+}
+
+// The view runs in a task of its own, which can reach the file only through a shared port. Its
+// methods can't wait, so it lends the file out for each save.
+pub shared port Lender = Shelf { lend, give_back }
+
+// There's no file if nothing is to be saved.
+pub data Shelf { file: SaveFile? }
+
+fn Shelf.lend(edit self) -> SaveFile? { @file.take() }
+
+fn Shelf.give_back(edit self, take file: SaveFile) { @file = file }
+
+// Call this after each pass of the view. A pick is then saved before any of its shift is drawn.
+pub fn save_if_due(edit app: App) {
+  if not app.is_save_due { return }
+  var file = Lender.lend() else return
+  save(edit file, edit app)
+  Lender.give_back(file)
+}
+
+fn save(edit file: SaveFile, edit app: App) {
+  file.write(app.career) catch e { return app.record_save(e.reason) }
+  app.record_save(none)
+}
