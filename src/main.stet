@@ -16,8 +16,13 @@ import ./view
 data Options is cli.Cli {
   // Plays the career that has this number, and not a random one. It's saved only with --save.
   seed: Int?,
-  // Keeps the career in this file.
+  // Keeps the career in this file, and not under your home folder.
   save: cli.File?,
+}
+
+fn Options.save_file(self) -> SaveFile? {
+  if @save is some(named) { return SaveFile.new(named.path()) }
+  if @seed is none { SaveFile.under_home() } else { none }
 }
 
 // How long the program has to finish after a signal such as SIGTERM.
@@ -39,7 +44,7 @@ fn run_on_screen(edit app: App) -> ui.Ending {
 
 pub fn main() -> u8 {
   options = cli.read<Options>("shift") catch e { return cli.report(e) }
-  var file = options.save.map(named => SaveFile.new(named.path()))
+  var file = options.save_file()
   var app = if edit file is some(kept) {
     saving.start(edit kept, options.seed) catch why {
       return io.report(1, "shift: {kept.path}: {system.unquoted_line("{why}")}")
@@ -47,6 +52,9 @@ pub fn main() -> u8 {
   } else {
     App.new(options.seed else random_seed())
   }
+
+  // The usual save was wanted, but there's no home folder to keep it in.
+  if file is none and options.seed is none { app.record_save(:missing) }
 
   ending = with Lender = Shelf { file } { run_on_screen(edit app) } catch e {
     return io.report(1, "shift: can't use the terminal: {e}")

@@ -3,6 +3,7 @@
 // The lock is on the save itself, so it holds under any name for the file, and needs no access to
 // anything beside it. Each save replaces the file, so its writer then has to lock the new one.
 import io
+import settings
 import system { FsError }
 import tasks
 import ./career { Career }
@@ -29,6 +30,8 @@ pub Refusal is Shown {
 
 pub type SaveFile {
   pub readonly path: Path,
+  // The game's own folder, which is made if it's missing.
+  own_folder: Path? = none,
   locked: io.File? = none,
   // What the file may hold if nobody else has changed it. A save that fails may still have been
   // written, so there can be several.
@@ -36,6 +39,12 @@ pub type SaveFile {
 }
 
 pub fn SaveFile.new(take path: Path) -> SaveFile { SaveFile { path } }
+
+// The usual save, or none if the user has no home folder.
+pub fn SaveFile.under_home() -> SaveFile? {
+  folder = try (settings.path("HOME/.local/share/everybody-gets-a-shift") catch _ { none })
+  SaveFile { path: "{folder}/career", own_folder: folder }
+}
 
 // Takes the file for this copy, and returns its career, or none if there's no file yet.
 pub fn SaveFile.resume(edit self, seed: Int?) -> Career? {
@@ -81,6 +90,7 @@ fn SaveFile.lock_and_read(edit self) -> List<u8>? {
 // with :changed if something else has been put there.
 pub fn SaveFile.write(edit self, career: Career) {
   contents = save.encode(career)
+  if @own_folder is some(folder) { io.make_folders(folder) }
 
   // Until this copy has had a file, any that's there is another's, which it mustn't lock out.
   if not @versions.is_empty() { @keep_locked(0s) }

@@ -140,3 +140,32 @@ test "while the disk is full the last good save survives, and then saving picks 
     expect screen(open("--save career")) == whistle
   })
 }
+
+const usual_save = "/home/coach/.local/share/everybody-gets-a-shift/career"
+
+test "with no options there's one save under the home folder, which the options leave alone"
+    with scenarios {
+  scenarios.run(main.main, autostart: false, settings: ["HOME=/home/coach"], () => {
+    first = open("")
+    whistle = press(first, "3 2 ")
+    saved = read_file_bytes(usual_save)
+    expect saved is not none and start_command("", has_terminal: true).wait_for_exit(2s) == 1
+
+    seeded = open("--seed 7")
+    expect not press(seeded, "1 ").contains("Not saved")
+    quit_when_asked(seeded)
+    quit_unasked(after_eight_shifts())
+    expect read_file_bytes(usual_save) == saved
+
+    quit_unasked(first)
+    expect screen(open("")) == whistle
+  })
+}
+
+test "with no home folder, it plays and says that it isn't saved" with scenarios {
+  scenarios.run(main.main, autostart: false, settings: ["HOME="], () => {
+    game = open("")
+    expect press(game, "1 ").contains("Not saved: no folder")
+    quit_when_asked(game)
+  })
+}
