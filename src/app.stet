@@ -4,6 +4,8 @@ import ./career { Career }
 import ./game { Choice, has_finished_shift }
 import ./team { Line }
 
+pub type HelpPage = rules | careers
+
 // What the coach is being asked to confirm.
 pub type Question = quit | new_career
 
@@ -11,6 +13,7 @@ pub data App {
   career: Career,
   // The help covers the screen, and stops the clock. The program starts with it open.
   is_help_open: Bool = true,
+  help_page: HelpPage = :rules,
   question: Question? = none,
   has_unsaved_picks: Bool = false,
   // Whether the career has moved on since the last attempt to save it, and why that one failed.

@@ -1,12 +1,14 @@
-// The first screen, which is also the help.
+// The first screen, which is also the help, and its second page.
 import extra/term_ui as ui
 import extra/tui { Run }
 import ./look { run }
+import ./rivals { gain_per_year }
+import ./roster { year_count }
 import ./scoring
 import ./season { game_count }
 import ./strength { friendship_bonus }
 
-pub fn help() {
+pub fn rules() {
   ui.label("E V E R Y B O D Y   G E T S   A   S H I F T", style: look.headline, align: :center)
   ui.column(height: :fill, gap: 1, padding: (3, 1), () => {
     ui.text(
@@ -32,7 +34,10 @@ pub fn help() {
     ui.text("Children improve only on the ice, and beginners improve fastest.")
 
     ui.column(() => {
-      ui.label("{game_count} games, 100 points", style: look.strong)
+      ui.label(
+        "A career is {year_count} years, each of {game_count} games and 100 points",
+        style: look.strong,
+      )
       explain(
         [run("50")],
         "Winning: {scoring.points_for_win} for a win, and {scoring.points_for_tie} for a tie.",
@@ -48,7 +53,38 @@ pub fn help() {
       )
       explain([], "who have played most and least.")
       ui.label(
-        "A game in which any child plays under {look.clock(scoring.promised_seconds)} breaks your promise for good."
+        "A game in which any child plays under {look.clock(scoring.promised_seconds)} breaks that year's promise."
+      )
+    })
+  })
+}
+
+pub fn careers() {
+  ui.label("Y O U R   C A R E E R", style: look.headline, align: :center)
+  ui.column(height: :fill, gap: 1, padding: (3, 1), () => {
+    ui.text(
+      "You coach for {year_count} years, and the minutes you give now make the team you get later. "
+        + "Children come back with their friends and all they've learned."
+    )
+
+    ui.text(
+      "Maya, Owen and Tess move up an age group after year 1, and Kiran, Dez and Lucie after year 2. "
+        + "Any other child who played under {look.clock(scoring.promised_seconds)} in a game that "
+        + "year quits hockey, and is replaced by a raw beginner."
+    )
+
+    ui.text(
+      "Ice time, the points and your promise start afresh each year. The same rivals return, with "
+        + "{gain_per_year} more for attack and defence. A career is worth {100 * year_count} points. "
+        + "On a summary or the career page, n starts another, and your best finished total is kept."
+    )
+
+    ui.column(() => {
+      ui.label("Saving", style: look.strong)
+      ui.text(
+        "Your career is saved as you go, under your home folder or in the file that --save names. "
+          + "With --seed alone, nothing is saved. A pick is final: if you quit during a shift, you "
+          + "come back to where it ends."
       )
     })
   })

@@ -77,9 +77,18 @@ fn confirm_new_career(edit app: App) {
 fn is_declined() -> Bool { ui.is_pressed(:char('n')) or ui.is_pressed(:escape) }
 
 fn read_help(edit app: App) {
-  help_view.help()
-  bottom_row(app, [("Enter", "go to the bench"), ("q", "quit")])
-  if ui.is_pressed(:enter) or ui.is_pressed(:escape) { app.is_help_open = false }
+  is_first = app.help_page is :rules
+  if is_first { help_view.rules() } else { help_view.careers() }
+  turn = if is_first { "next page" } else { "first page" }
+  bottom_row(app, [("Enter", "go to the bench"), ("Space", turn), ("q", "quit")])
+
+  if ui.is_pressed(:char(' ')) {
+    app.help_page = if is_first { :careers } else { :rules }
+  }
+
+  if ui.is_pressed(:enter) or ui.is_pressed(:escape) {
+    (app.is_help_open, app.help_page) = (false, :rules)
+  }
 }
 
 fn game_screen(edit app: App) {

@@ -245,9 +245,20 @@ test "the program opens with the rules, and ? brings them back" {
   expect not rules.contains("…")
   expect squeeze(rules)
     .contains("5 each, less 1 for each minute, or part of one, that each child is short of 5:30.")
-  expect rules.contains("A game in which any child plays under 2:45 breaks your promise for good.")
+  expect rules.contains("A game in which any child plays under 2:45 breaks that year's promise.")
   expect rules.contains("10 for a win, and 5 for a tie") and rules.contains("each 40 seconds")
   expect press(edit session, edit app, "\r").contains("Owed a turn")
+  expect press(edit session, edit app, "?") == rules
+}
+
+test "Space turns to the help on careers and back, and Enter leaves from either page" {
+  var app = App.new(1), session = ui.Session.new((80, 24))
+  rules = screen(edit session, edit app)
+  careers = squeeze(press(edit session, edit app, " "))
+  expect careers.contains("under 2:45 in a game that year quits hockey")
+  expect careers.contains("you come back to where it ends.") and not careers.contains("…")
+  expect press(edit session, edit app, " ") == rules
+  expect press(edit session, edit app, " \r").contains("Owed a turn")
   expect press(edit session, edit app, "?") == rules
 }
 
@@ -381,7 +392,7 @@ test "every page has room to say that saving has failed, and why" {
   var app = App.new(1), session = ui.Session.new((80, 24))
   reason = each(FsError.full, :missing, :busy, :changed, :denied)
   app.record_save(reason)
-  var pages = ["", "\r", "1"].map(keys => press(edit session, edit app, keys))
+  var pages = ["", " ", "\r", "1"].map(keys => press(edit session, edit app, keys))
   app.skip_to_whistle()
   while app.career.page is not :career {
     if not app.career.replay(:pick(0)) {
