@@ -1,5 +1,6 @@
-// These tests pin the figures from chosen seeds.
+// All but the last of these tests pin the figures from chosen seeds.
 import ./app { App }
+import ./coaches { Coach }
 import ./game { Choice }
 import ./screens { Screen, draw }
 
@@ -99,4 +100,27 @@ test "a team with only four children back has eleven initials, and pals for the 
   expect Set.of(bench.map(child => child[0])).size == 11
   expect screen.panel("Your bench").rows.count(row => row.words().ends_with("0:00")) <= 1
   expect screen.panel("3  Pals").rows.count(row => row.text().contains("♥")) >= 2
+}
+
+test "the page lists exactly those who are gone next year, and who comes in their place" (
+  seed: Int,
+  coach: Coach,
+  is_second: Bool,
+) {
+  var app = App { ..App.new(seed), is_help_open: false }
+  coach.play_up_to(if is_second { 2 } else { 1 }, edit app.career)
+  coach.play_year(edit app.career)
+  for _ in 0..2 { app.go_on() }
+  (was, rows) = (copy app.career.season.game.team.children, who_leaves(app))
+  expect not draw(app).rows.any(row => row.text().contains("…"))
+
+  app.go_on()
+  now = app.career.season.game.team.children
+  gone = roster.ids().filter(id => now[id].name != was[id].name)
+  expect rows.size == gone.size
+  for i, id in gone {
+    skills = now[id].skills()
+    expect rows[i].starts_with("{was[id].name} ")
+      and rows[i].ends_with(" {now[id].name} {skills.attack} {skills.defence}")
+  }
 }

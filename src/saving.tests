@@ -6,18 +6,32 @@ import server/scenarios {
   write_file,
 }
 import ./main
+import ./roster
 import ./screens { squeeze }
 
+// A terminal emulator, and how much of a copy's output it has been given.
+type Display { pane: tui.Pane = tui.Pane.new(80, 24, 0), bytes_shown: Size = 0 }
+
+fn Display.catch_up(edit self, game: HostProcess) -> Text {
+  output = game.terminal_output()
+  _ = @pane.push(output.bytes[@bytes_shown..])
+  @bytes_shown = output.size
+  @pane.frame(0).text()
+}
+
 fn screen(game: HostProcess) -> Text {
-  var pane = tui.Pane.new(80, 24, 0)
-  _ = pane.push(game.terminal_output().bytes)
-  pane.frame(0).text()
+  var display = Display {}
+  display.catch_up(game)
 }
 
 // The simulated disk takes a few milliseconds for each step of a save.
-fn press(game: HostProcess, keys: Str) -> Text {
+fn type_keys(game: HostProcess, keys: Str) {
   game.type_text(keys)
   wait(100ms * keys.size)
+}
+
+fn press(game: HostProcess, keys: Str) -> Text {
+  type_keys(game, keys)
   screen(game)
 }
 
@@ -25,7 +39,7 @@ fn press(game: HostProcess, keys: Str) -> Text {
 fn open(arguments: Str) -> HostProcess {
   game = start_command(arguments, has_terminal: true)
   expect becomes_true(2s, () => screen(game).contains("go to the bench"))
-  _ = press(game, "\r")
+  type_keys(game, "\r")
   game
 }
 
@@ -63,7 +77,7 @@ test "quitting at a whistle comes back to it, and a kill comes back where the sh
 
     second = open(each("--save career", "--seed 7 --save career"))
     expect screen(second) == whistle
-    _ = press(second, "2")
+    type_keys(second, "2")
     wait(each(0s, 1s))
     second.signal(:kill)
 
@@ -167,5 +181,61 @@ test "with no home folder, it plays and says that it isn't saved" with scenarios
     game = open("")
     expect press(game, "1 ").contains("Not saved: no folder")
     quit_when_asked(game)
+  })
+}
+
+// Presses this card at every whistle and Enter on every other page, as far as the career page. If
+// `is_interrupted`, it quits and resumes before each of those.
+fn coach_career(first: HostProcess, card: Int, is_interrupted: Bool) -> HostProcess {
+  var game = first, display = Display {}
+  loop {
+    page = display.catch_up(game)
+    if is_interrupted {
+      quit_unasked(game)
+      (game, display) = (open("--save career"), Display {})
+      expect display.catch_up(game) == page
+    }
+
+    if page.contains("Your career is over") { return game }
+    type_keys(game, if page.contains("send a group out") { "{card} " } else { "\r" })
+    expect display.catch_up(game) != page
+  }
+}
+
+// The number that follows `words` on the screen.
+fn figure(game: HostProcess, words: Str) -> Int {
+  screen(game).cut_text(words).1?.words().first()?.to_int() else panic("there's no {words}")
+}
+
+test "quitting at every whistle and on every page gives the same career as one sitting"
+    with scenarios {
+  set_time_limit(120s)
+  scenarios.run(main.main, autostart: false, () => {
+    sitting = coach_career(open("--seed 2"), 1, false)
+    resumed = coach_career(open("--seed 2 --save career"), 1, true)
+    expect screen(resumed) == screen(sitting)
+  })
+}
+
+test "the best total outlasts a worse career, and a restart" with scenarios {
+  set_time_limit(120s)
+  scenarios.run(main.main, autostart: false, () => {
+    first = coach_career(open("--seed 2 --save career"), 1, false)
+    best = figure(first, "Your career:")
+    expect squeeze(screen(first))
+      .contains("1 Won 3, lost 2 and tied 0. 78 of 100 Asked back for next year")
+    expect figure(first, "Seed") == 2 and figure(first, "Best finished career") == best
+
+    bench = press(first, "n")
+    expect bench.contains("Year 1, Game 1 of 5")
+      and roster.children().all(child => bench.contains(child.name))
+    quit_unasked(first)
+
+    // Always pressing 2 earns next to nothing for fairness.
+    second = open("--save career")
+    expect screen(second) == bench
+    quit_unasked(coach_career(second, 2, false))
+    third = open("--save career")
+    expect figure(third, "Your career:") < best and figure(third, "Best finished career") == best
   })
 }

@@ -405,3 +405,15 @@ test "every page has room to say that saving has failed, and why" {
     expect squeeze(page.lines()[23]).ends_with("q quit Not saved: {in_brief(reason)}")
   }
 }
+
+test "a promise that was broken in year 1 isn't brought up in year 2" {
+  var app = at_bench(73), session = ui.Session.new((80, 24))
+  expect play_game(edit session, edit app, "2").contains("broken")
+  Coach.dutiful.play_year(edit app.career)
+  expect press(edit session, edit app, "\r").contains("broken")
+  _ = press(edit session, edit app, "\r\r")
+  for _ in 0..5 {
+    expect not play_game(edit session, edit app, "1").contains("broken")
+    expect not press(edit session, edit app, "\r").contains("broken")
+  }
+}
