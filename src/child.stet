@@ -20,16 +20,19 @@ pub type Child {
   pub readonly name: Text,
   // What the child could do on joining the team.
   pub readonly talent: Skills,
-  pub readonly seconds_in_earlier_years: Size = 0,
   pub readonly tiredness: Tiredness = 0,
   pub readonly seconds_today: Size = 0,
   // This includes today's.
   pub readonly seconds_this_season: Size = 0,
+  // This includes the season's. Learning goes on as though the years were one long season.
+  pub readonly seconds_in_all: Size = 0,
 }
-  claim @seconds_today <= @seconds_this_season
+  claim @seconds_today <= @seconds_this_season <= @seconds_in_all
   // Skills follow from talent and ice time, so nothing but ice time can change them.
   claim every method { @talent == old @talent }
-  claim every method { @seconds_in_earlier_years == old @seconds_in_earlier_years }
+  claim every method {
+    @seconds_in_all - old @seconds_in_all == @seconds_this_season - old @seconds_this_season
+  }
 
 pub fn Child.new(name: Str, talent: Skills) -> Child { Child { name, talent } }
 
@@ -37,6 +40,7 @@ pub fn Child.new(name: Str, talent: Skills) -> Child { Child { name, talent } }
 pub fn Child.skate(edit self) {
   @seconds_today += 1
   @seconds_this_season += 1
+  @seconds_in_all += 1
   @tiredness = min(@tiredness + tiring_per_second, exhausted)
 }
 
@@ -58,23 +62,20 @@ pub fn Child.start_game(edit self) {
 pub fn Child.next_year(self) -> Child {
   claim result.skills() == @skills() and result.skills_in_fall() == @skills()
 
-  seconds_in_earlier_years = @seconds_in_earlier_years + @seconds_this_season
-  Child { name: @name, talent: @talent, seconds_in_earlier_years }
+  Child { name: @name, talent: @talent, seconds_in_all: @seconds_in_all }
 }
 
 // What the child can do when fresh.
-pub fn Child.skills(self) -> Skills { @skills_after(@seconds_this_season) }
+pub fn Child.skills(self) -> Skills { @skills_after(@seconds_in_all) }
 
-pub fn Child.skills_before_today(self) -> Skills {
-  @skills_after(@seconds_this_season - @seconds_today)
-}
+pub fn Child.skills_before_today(self) -> Skills { @skills_after(@seconds_in_all - @seconds_today) }
 
 // What the child could do before this year's first game.
-pub fn Child.skills_in_fall(self) -> Skills { @skills_after(0) }
+pub fn Child.skills_in_fall(self) -> Skills {
+  @skills_after(@seconds_in_all - @seconds_this_season)
+}
 
-// Learning goes on as though the years were one long season.
-fn Child.skills_after(self, seconds_this_season: Size) -> Skills {
-  seconds = @seconds_in_earlier_years + seconds_this_season
+fn Child.skills_after(self, seconds: Size) -> Skills {
   Skills { attack: grown(@talent.attack, seconds), defence: grown(@talent.defence, seconds) }
 }
 
@@ -100,9 +101,7 @@ fn grown(talent: Rating, seconds: Size) -> Rating {
 }
 
 pub proof fn playing_never_makes_a_child_worse(earlier: Child, later: Child) {
-  require earlier.talent == later.talent
-  require earlier.seconds_in_earlier_years + earlier.seconds_this_season
-    <= later.seconds_in_earlier_years + later.seconds_this_season
+  require earlier.talent == later.talent, earlier.seconds_in_all <= later.seconds_in_all
   claim earlier.skills().attack <= later.skills().attack
   claim earlier.skills().defence <= later.skills().defence
 }

@@ -53,10 +53,26 @@ pub fn Team.play_second(edit self, line: Line) {
   }
 
   for id in 0..team_size {
+    invariant @children.sum(each => each.seconds_today) == 5 * @seconds_today
+    invariant @children.sum(each => each.seconds_this_season) == 5 * @seconds_this_season
+    invariant every each in 0..team_size { has_rested(old @children[each], @children[each]) }
+
     if not line.has(id) { @children[id].rest(1) }
   }
 
-  for id in line { @children[id].skate() }
+  for at, id in line {
+    invariant @children.sum(each => each.seconds_today) == 5 * @seconds_today + at
+    invariant @children.sum(each => each.seconds_this_season) == 5 * @seconds_this_season + at
+    invariant every each in 0..team_size {
+      if line[..at].has(each) {
+        has_played_a_second(old @children[each], @children[each])
+      } else {
+        has_rested(old @children[each], @children[each])
+      }
+    }
+
+    @children[id].skate()
+  }
 
   @seconds_today += 1
   @seconds_this_season += 1
@@ -122,5 +138,5 @@ pub spec fn has_rested(was: Child, now: Child) -> Bool {
 spec fn is_same_child(was: Child, now: Child) -> Bool {
   now.name == was.name
     and now.talent == was.talent
-    and now.seconds_in_earlier_years == was.seconds_in_earlier_years
+    and now.seconds_in_all - now.seconds_this_season == was.seconds_in_all - was.seconds_this_season
 }
