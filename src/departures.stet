@@ -21,6 +21,9 @@ table talent_after_moving_up(year: Year, name: Str) -> Skills? {
 
 // Why this child leaves after a year with these games, or none if they'll be back.
 pub fn of(id: ChildId, name: Str, year: Year, reports: [Report]) -> Departure? {
+  claim (result is some(:moves_up(_))) == is_too_old(name, year)
+  claim (result is some(:quits(_))) == (was_benched(id, reports) and not is_too_old(name, year))
+
   if talent_after_moving_up(year, name) is some(talent) { return :moves_up(talent) }
   shortest = try reports.min_by(report => report.seconds[id])
   if shortest.seconds[id] >= promised_seconds { return none }
@@ -32,4 +35,14 @@ pub fn Departure.newcomers_talent(self) -> Skills {
     :moves_up(talent) => talent
     :quits(_) => beginner
   }
+}
+
+pub spec fn is_too_old(name: Str, year: Year) -> Bool {
+  (year == 1 and (name == "Maya" or name == "Owen" or name == "Tess"))
+    or (year == 2 and (name == "Kiran" or name == "Dez" or name == "Lucie"))
+}
+
+// In one of these games, the child played less than 2:45.
+pub spec fn was_benched(id: ChildId, reports: [Report]) -> Bool {
+  any report in reports { report.seconds[id] < 165 }
 }

@@ -49,6 +49,20 @@ pub fn name(id: ChildId, joined: Year) -> Str {
   }
 }
 
+pub proof fn no_name_is_used_twice() {
+  claim every id in 0..team_size {
+    every other in 0..team_size {
+      every joined in 1..=year_count {
+        every other_joined in 1..=year_count {
+          if name(id, joined) == name(other, other_joined) {
+            id == other and joined == other_joined
+          }
+        }
+      }
+    }
+  }
+}
+
 pub fn ids() -> List<ChildId> { List.filled_by(team_size, id => ChildId(id)) }
 
 pub fn children() -> [Child; team_size] {

@@ -1,13 +1,13 @@
 // A season: one game against each rival, with the same children throughout.
 import random { Rng }
 import ./child { Skills }
-import ./departures { Departure }
+import ./departures { Departure, is_too_old, was_benched }
 import ./friends { Friendships }
 import ./game { Game }
 import ./rivals { Rival }
 import ./roster { ChildId, Year, team_size, year_count }
 import ./scoring { Report }
-import ./team { Team, has_had_a_week_off }
+import ./team { Team, has_had_a_week_off, has_left }
 
 pub const game_count = Rival.all.size
 
@@ -27,9 +27,32 @@ pub fn Season.new(seed: Int) -> Season {
 // The following year's season, with the children who come back and the newcomers.
 pub fn Season.next_year(self, take rng: Rng) -> Season {
   require @is_over() and @year() < year_count
+  claim result.year() == @year() + 1 and result.reports().is_empty()
+  claim every now in result.game.team.children {
+    now.seconds_this_season == 0 and now.tiredness == 0
+  }
+
+  // A child who was benched, or is too old, is gone. Any other is back, exactly as good as before.
+  claim every id, was in @game.team.children {
+    now = result.game.team.children[id]
+    if was_benched(id, @reports()) or is_too_old(was.name, @year()) {
+      has_left(was, result.game.team)
+    } else {
+      now.name == was.name and now.skills() == was.skills()
+    }
+  }
 
   var newcomers: [Skills?; team_size] = [none; team_size]
-  for id in 0..team_size { newcomers[id] = @departure(id)?.newcomers_talent() }
+  spec reports = @reports()
+  for id in 0..team_size {
+    invariant every done in 0..id {
+      (newcomers[done] is not none)
+        == (was_benched(done, reports) or is_too_old(@game.team.children[done].name, @year()))
+    }
+
+    newcomers[id] = @departure(id)?.newcomers_talent()
+  }
+
   returning = roster.ids().filter(id => newcomers[id] is none)
   friendships = @game.friendships.next_year(returning, edit rng)
   Season { game: Game.new(Rival.all[0], @game.team.next_year(newcomers), friendships, rng) }

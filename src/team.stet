@@ -20,13 +20,27 @@ pub type Team {
   // The skaters' recorded seconds always total five times the seconds played.
   claim @children.sum(each => each.seconds_today) == 5 * @seconds_today
   claim @children.sum(each => each.seconds_this_season) == 5 * @seconds_this_season
+  // So a name tells which child it is, and a later newcomer's can't be anyone's yet.
+  claim every id in 0..team_size {
+    any joined in 1..=@year { @children[id].name == roster.name(id, joined) }
+  }
 
 pub fn Team.new() -> Team { Team { children: roster.children() } }
 
 // Next fall's team. `newcomers` has the talent of whoever takes each place that's been left.
 pub fn Team.next_year(self, newcomers: [Skills?; team_size]) -> Team {
   require @year < year_count
+  claim result.year == @year + 1
+  claim every id in 0..team_size { result.children[id].seconds_this_season == 0 }
+  claim every id in 0..team_size {
+    if newcomers[id] is some(talent) {
+      has_left(@children[id], result) and result.children[id].skills() == talent
+    } else {
+      has_returned(@children[id], result.children[id])
+    }
+  }
 
+  proof roster.no_name_is_used_twice()
   year = @year + 1
   var children = copy @children
   for id in 0..team_size {
@@ -94,6 +108,15 @@ pub fn Team.start_game(edit self) {
 
   for edit each in @children { each.start_game() }
   @seconds_today = 0
+}
+
+// The child is in no place on this team.
+pub spec fn has_left(was: Child, team: Team) -> Bool {
+  every now in team.children { now.name != was.name }
+}
+
+pub spec fn has_returned(was: Child, now: Child) -> Bool {
+  now.name == was.name and now.talent == was.talent and now.seconds_in_all == was.seconds_in_all
 }
 
 // Everyone is fresh and has yet to play today, and nothing else about them has changed.
