@@ -58,7 +58,7 @@ Each of these holds in every year of a career.
   with the time and the rival. A tie goes to the earliest game, and then to the child who's listed
   first on the bench. A season with no such game shows neither.
 - A child's parents are furious exactly when that child's time breaks the promise.
-- The clock stops while the help or the question about quitting is open, or the window is too small.
+- The clock stops while the help or a question is open, or the window is too small.
 - Enter closes the help from either of its pages, and Space turns the page.
 
 ### From year to year
@@ -79,4 +79,6 @@ Each of these holds in every year of a career.
 - A save that something else has changed during play isn't overwritten, and counts as a failure to
   save. One that has been removed is written again.
 - The folder for the usual save is made if it's missing. One that `--save` names isn't.
+- A save that's read-only is resumed, and the game plays on without saving. It also plays, and says
+  so, with no home folder or with a `--save` folder that can't be entered.
 - `n` puts the new career's seed in the save, so the old `--seed` no longer matches it.

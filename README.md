@@ -2,7 +2,8 @@
 
 A youth hockey game for the terminal. You coach eleven children at a prairie rink, and you've
 promised their parents equal time on the ice. At each whistle you send out one of three groups,
-without knowing how long they'll be out there. Five games take about twenty minutes.
+without knowing how long they'll be out there. A career is three years, and each year's five games
+take about twenty minutes.
 
 ```
 ╭ 1  Owed a turn ────────╮╭ 2  Go for a goal ───────╮╭ 3  Pals ────────────────╮
@@ -21,11 +22,13 @@ up to the opponents coming out.
 ## Playing
 Build it with `stet build`, and run it in a terminal of at least 80 by 24:
 
-    tmp/main             # a new season
-    tmp/main --seed 5    # the same season each time, given the same picks
+    tmp/main                       # resumes your career, or starts one
+    tmp/main --save FILE           # the same, in a file of your choice
+    tmp/main --seed 5              # the same career each time, given the same picks, and not saved
+    tmp/main --seed 5 --save FILE  # starts that career in FILE, or resumes it
 
 `1`, `2` or `3` sends a group out, Space skips to the whistle, Enter moves on, `?` shows the help
-and `q` quits. Nothing is saved.
+and `q` quits. Space turns the help's page.
 
 A season is worth 100 points:
 - **50 for winning:** 10 for a win, and 5 for a tie.
@@ -36,6 +39,32 @@ A season is worth 100 points:
 
 If any child plays less than 2:45 in a game, the promise is broken for the season, and later games
 don't mend it. That takes no further points, but no total will then earn you praise.
+
+## A career
+A career is three seasons, worth 300 points. The minutes you give now make the team you get later.
+- Maya, Owen and Tess move up an age group after year 1. Kiran, Dez and Lucie do after year 2, if
+  they're still here. A newcomer takes each one's row.
+- Any other child who played less than 2:45 in a game that year quits hockey, and a newcomer with 10
+  for attack and defence takes that row.
+- Everyone else comes back with all that they've learned, and still friends with the others who do.
+- Ice time, the points and the promise start afresh each year. The same rivals return, with 3 more
+  for attack and defence each year.
+
+After year 3, the career page shows each year, the total, how many children quit, the seed and your
+best finished total. `n` there or on a summary starts a new career with a random seed, and keeps the
+best total. It asks first if this career is unfinished.
+
+## Saving
+The save is `~/.local/share/everybody-gets-a-shift/career`, unless `--save` names another file. The
+game opens on the help, and then returns to where you left off. A pick is final: if you quit during
+a shift, or the program is killed, you come back to where that shift ends.
+
+If saving fails, play goes on, the bottom row says "Not saved", and the last good save survives. `q`
+asks first only when an unfinished career has picks that aren't saved.
+
+A file is refused if it isn't an intact save, if another copy of the game is using it, or if its
+seed isn't the one that `--seed` gives. The game then prints why, exits with 1, and leaves the file
+as it was. To start over from a damaged save, move it or remove it.
 
 ## What's proved
 - The skaters' recorded seconds total five times the seconds played, today and over the season.
@@ -64,22 +93,35 @@ don't mend it. That takes no further points, but no total will then earn you pra
   goes to the earliest game, and then to the child who's listed first.
 - The verdict calls a season a winning one exactly when it has more wins than losses. A winning
   season that kept the promise is Coach of the Year exactly when it has 90 points or more.
+- A returning child starts a year with exactly the skills that they ended the last one with.
+- A child who played less than 2:45 in a game is nowhere on the next year's team, and nor is one
+  who's due to move up. Every other child is back, in the same row. No two children in a career have
+  the same name.
+- A child who leaves counts as moving up if they're due to, and otherwise as quitting.
+- Each later year starts with no games played, no ice time for the season, and nobody tired.
+- A career's best total is the higher of its own, once it's finished, and the best that it was
+  started with. Handing that on to the next career is only tested.
 
 ### Where the proofs stop
 - They're about the game's own records. They say nothing of what's drawn, or of which key does what.
-- Those about fairness and the verdict start from each game's report. Copying the times and goals
-  into it, adding up the season's points, and the words for each verdict are only tested.
+- Those about fairness, the verdict and who leaves start from each game's report. Copying the times
+  and goals into it, adding up the points, and the words for each verdict are only tested.
 - A child is available if no mishap is on record for them. Keeping that record is only tested.
 - Setting up a game's first whistle and changing lines are proved never to stop with an error. For
   the rest, such as moving the puck and drawing, that's only tested, and the proofs are about the
   steps that finish.
-- That a pick comes at a whistle, a second is played during a shift, and the next game starts after
-  the last has ended, is checked on every call.
+- That a pick comes at a whistle, a second is played during a shift, and the next game or year starts
+  after the last has ended, is checked on every call.
 
 ## What's only tested
-- That the screen shows the right figures. Tests play whole seasons with a stopwatch of their own,
-  and read back the scoreboard, the bench, the opponents, the cards, the lobby and the summary.
-  Others read back the rink.
+- That the screen shows the right figures. Tests play seasons from every year with a stopwatch of
+  their own, and read back the scoreboard, the bench, the opponents, the cards, the lobby, the
+  summary and the career page. Others read back the rink, and the page of who leaves.
+- That quitting and resuming never changes a career. Tests compare resumed careers with ones played
+  in a sitting, and one runs the program through three years, quitting at every whistle and page.
+- Refusing a file, and keeping the last good save through a full or failing disk, a kill, a power
+  cut and a second copy.
+- The newcomers' skills and initials, and which friendships last into the next year.
 - That each key does what it says, and that a shift ends the same way whether it's watched or
   skipped.
 - How fast children tire, recover and learn, and that an intermission is worth 40 seconds of rest.
@@ -88,17 +130,21 @@ don't mend it. That takes no further points, but no total will then earn you pra
 - That the choices matter. Over forty seasons, a coach who weighs the matchup, the score and the
   time owed beats one who picks at random, always the strongest, or always the first group.
 
-A few tests in view.tests and main.tests pin the figures from chosen seeds, and retuning the game
-means updating those. No rule in NOTES.md relies on them.
+A few tests in view.tests, changes_view.tests, saving.tests, main.tests and test/run.stet pin the
+figures from chosen seeds, and retuning the game means updating those. No rule in NOTES.md relies on
+them. But a save holds only a seed and the coach's moves, so retuning also changes the careers that
+are already saved. save.tests keeps an old save to catch that.
 
 ## The files in src/
 | File | What it's for |
 |-|-|
-| child, roster, team | Tiredness and growth, the eleven children, and the record of ice time |
+| child, roster, team | Tiredness and growth, the children's names, and the record of ice time |
 | friends, mishaps | Who is friends with whom, and who can't go on |
 | offers | The three groups at a whistle |
 | rivals, strength, play | The opponents, how good a line is, and the puck |
 | game, season, scoring | One game, five of them, and the points and the verdict |
+| departures, career | Who leaves after a year, and three years with the moves that made them |
+| save, save_file, saving | A save's bytes, its file and lock, and when it's written |
 | app, view, main | The interface's state, its keys, and the terminal |
 | look, the `_view` files | Shared styles, and each part of the screen |
 | commentary, parents | The play-by-play, and what's said in the lobby |
