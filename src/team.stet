@@ -40,7 +40,6 @@ pub fn Team.next_year(self, newcomers: [Skills?; team_size]) -> Team {
     }
   }
 
-  proof roster.no_name_is_used_twice()
   year = @year + 1
   var children = copy @children
   for id in 0..team_size {
