@@ -71,7 +71,8 @@ Each of these holds in every year of a career.
 - The page between years gives each child who quit with their shortest game. A tie goes to the
   earliest.
 - Season ice time, who's owed a turn, the points and the promise start afresh each year.
-- Only a finished career counts toward the best total. With `--seed` alone, that lasts until you quit.
+- Only a finished career counts toward the best total. With `--seed` alone, that lasts until you
+  quit.
 
 ### Saving
 - A new save is written at once, and again at each pick, each Enter and each new career.

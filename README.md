@@ -110,8 +110,8 @@ as it was. To start over from a damaged save, move it or remove it.
 - Setting up a game's first whistle and changing lines are proved never to stop with an error. For
   the rest, such as moving the puck and drawing, that's only tested, and the proofs are about the
   steps that finish.
-- That a pick comes at a whistle, a second is played during a shift, and the next game or year starts
-  after the last has ended, is checked on every call.
+- That a pick comes at a whistle, a second is played during a shift, and the next game or year
+  starts after the last has ended, is checked on every call.
 
 ## What's only tested
 - That the screen shows the right figures. Tests play seasons from every year with a stopwatch of

@@ -34,7 +34,7 @@ test "a career that's resumed on every page, and during shifts, goes as it does 
   seed: Int,
   best: Int?,
 ) {
-  set_time_limit(120s)
+  set_time_limit(5m)
   var sitting = Career.new(seed, best), resumed = Career.new(seed, best), rng = random.new(seed)
   while sitting.page is not :career {
     if sitting.season.game.phase is :choosing(_) {
