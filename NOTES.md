@@ -1,10 +1,11 @@
 # Notes
 
 ## Open questions about the spec
-- Does a child who plays under 2:45 in year 3 count as having quit? The ticket has children leave
-  only between years, so the career page counts those who quit after years 1 and 2.
-- When is a career finished? It's taken to be at year 3's summary, which is where `q` stopped asking
-  in a single season. So `q` still asks in the last lobby, if there are picks that aren't saved.
+- May the coach sit down the child who has played least? The ticket lets any child sit, but SPEC.md
+  and rule 2 always put that child on a card, and the ticket doesn't lift that. So rule 2 wins: at a
+  whistle where no other available child has played as little, this season or today, the child's row
+  says "(can't sit)" and the cards are the usual ones. They sit again as soon as that's over. If a
+  sitting child should count as unavailable instead, rule 2 has to say so.
 
 ## Rules that must always hold
 1. The skaters' recorded seconds total five times the seconds played, today and over the season.
@@ -20,7 +21,13 @@
 9. A returning child starts a year with exactly the skills that they ended the last one with.
 10. A child who played under 2:45 in a game never plays the next year, and nobody else leaves except
     by moving up.
-11. Quitting and resuming never changes a career: the same seed and picks give the same games.
+11. Quitting and resuming never changes a career: the same seed, picks and sitting give the same
+    games.
+12. A child who's shown as sitting is on no card, and gets no ice time.
+13. A career in which nobody is sat down plays as it did before children could sit, and a save from
+    then still resumes.
+14. At one whistle, sitting the same child always gives the same cards. Changing my mind back before
+    I pick leaves the game as if I'd pressed nothing.
 
 Each of these holds in every year of a career.
 
@@ -46,7 +53,7 @@ Each of these holds in every year of a career.
 - The second group is picked to defend if the Gophers are ahead, and to attack if they're tied or
   behind. It needn't have the best figure for that job, since the figures are there to be read.
 - The third group is built around the pair of friends who are freshest and have played least today,
-  so it always has a pair in it.
+  so it has a pair in it, unless the only pairs who are available include the child who's sitting.
 - Each rival is stronger than the last. They change lines at every whistle, and never tire.
 - No game, and no season, scores below 0 for fairness.
 - The closing verdict calls a season a winning one if it has more wins than losses. Unless it was
@@ -61,6 +68,14 @@ Each of these holds in every year of a career.
 - The clock stops while the help or a question is open, or the window is too small.
 - Enter closes the help from either of its pages, and Space turns the page.
 
+### Sitting a child down
+- A sitting child still counts as available for rule 2, and can still have a mishap. One who only
+  ties for the least ice time can sit, since the first group has the other child.
+- Who sits is settled at each whistle, and lasts for the shift that follows.
+- The initial of a child who can't sit still takes the place of whoever was sitting, and the same
+  initial again takes the request back.
+- Sitting another child also ends the sitting of one who's away with a mishap.
+
 ### From year to year
 - A newcomer takes the row of the child who left. Attack/defence is 50/20 in place of Maya or Kiran,
   20/50 for Owen or Dez, and 20/20 for Tess or Lucie. It's 10/10 in place of anyone who quit.
@@ -71,11 +86,16 @@ Each of these holds in every year of a career.
 - The page between years gives each child who quit with their shortest game. A tie goes to the
   earliest.
 - Season ice time, who's owed a turn, the points and the promise start afresh each year.
+- Nobody leaves after year 3, so the career page counts only those who quit after years 1 and 2.
+- A career is finished at year 3's summary. So `q` still asks in the last lobby, if there are picks
+  that aren't saved.
 - Only a finished career counts toward the best total. With `--seed` alone, that lasts until you
   quit.
 
 ### Saving
-- A new save is written at once, and again at each pick, each Enter and each new career.
+- A new save is written at once, and again at each pick, each change of who sits, each Enter and
+  each new career.
+- Sitting a child down isn't a pick, so by itself it doesn't make `q` ask.
 - After a save fails, the bottom row says so until one succeeds. Each later move tries again.
 - A save that something else has changed during play isn't overwritten, and counts as a failure to
   save. One that has been removed is written again.
