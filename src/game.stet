@@ -38,6 +38,10 @@ pub type Game {
   pub readonly friendships: Friendships,
   pub readonly absences: Absences,
   pub readonly phase: Phase,
+  // The child whom the coach wants to sit down. They're `sitting` too, unless the first group
+  // couldn't do without them at the latest whistle.
+  pub readonly asked_to_sit: ChildId? = none,
+  pub readonly sitting: ChildId? = none,
   // The opponents who are on the ice, or coming out.
   pub readonly unit: Unit,
   pub readonly puck: Puck,
@@ -47,6 +51,8 @@ pub type Game {
   pub readonly shift_seconds: Size = 0,
   pub readonly events: List<Event> = [],
   rng: Rng,
+  // `rng` as it was before this whistle's offers, so that making them again brings no new luck.
+  offers_rng: Rng,
 }
   claim if @phase is :choosing(three) { offers.are_fair(three, @team, @absences.available()) }
   // The second group defends only when the Gophers are ahead, and so attacks in a tie.
@@ -54,7 +60,7 @@ pub type Game {
     three[1].plan == if @goals_for > @goals_against { :defend } else { :attack }
   }
   claim if @phase is :choosing(three) {
-    offers.has_pals(three[2].line, @friendships, @absences.available())
+    offers.has_pals(three[2].line, @friendships, @absences.available().filter(id => id != @sitting))
   }
   claim @team.seconds_today <= game_seconds
   claim (@phase is :over) == (@team.seconds_today == game_seconds)
@@ -76,10 +82,11 @@ pub fn Game.new(
 
   team.start_game()
   absences = Absences.new()
+  offers_rng = copy rng
   phase = Phase.choosing(offers.make(team, friendships, absences.available(), false, edit rng))
   unit = rivals.next_unit(none, edit rng)
   puck = play.face_off(edit rng)
-  Game { rival, team, friendships, absences, phase, unit, puck, rng }
+  Game { rival, team, friendships, absences, phase, unit, puck, rng, offers_rng }
 }
 
 // Starts the following week's game, with the same children and friendships.
@@ -88,6 +95,13 @@ pub fn Game.next(self, rival: Rival) -> Game {
   claim result.friendships == @friendships and has_had_a_week_off(@team, result.team)
 
   Game.new(rival, copy @team, copy @friendships, @rng)
+}
+
+// Asks this child to sit in place of any other, or nobody to, and makes the offers again.
+pub fn Game.sit(edit self, id: ChildId?) {
+  require @phase is :choosing(_)
+
+  _ = @make_offers(id)
 }
 
 // Sends one of the offered groups out.
@@ -223,6 +237,23 @@ fn Game.change_lines(edit self) {
   }
 
   @unit = rivals.next_unit(@unit, edit @rng)
+  @offers_rng = @rng
+  @rng = @make_offers(@asked_to_sit)
+}
+
+// Returns the generator as the offers leave it, which is the same whoever sits.
+fn Game.make_offers(edit self, asked_to_sit: ChildId?) -> Rng {
+  available = @absences.available()
+  @asked_to_sit = asked_to_sit
+  @sitting = if asked_to_sit is some(id) and offers.can_spare(id, @team, available) {
+    id
+  } else {
+    none
+  }
+
+  var rng = copy @offers_rng
+  candidates = available.filter(id => id != @sitting)
   is_leading = @goals_for > @goals_against
-  @phase = :choosing(offers.make(@team, @friendships, @absences.available(), is_leading, edit @rng))
+  @phase = :choosing(offers.make(@team, @friendships, candidates, is_leading, edit rng))
+  rng
 }

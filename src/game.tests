@@ -231,3 +231,110 @@ test "a shot is credited to whoever had the puck, and a pass to the teammate who
     }
   }
 }
+
+// Plays a second game, so that today's times aren't the season's. It asks a child to sit at about a
+// third of the whistles, and calls `check` with the game before and after each shift.
+fn play_out_with_sitting(seed: Int, check: fn(Game, [Offer; 3], Game)) -> Game {
+  var game = play_out(seed, (_, _, _) => {}).next(:kings), coach = random.stream(seed, 2)
+  while game.phase is :choosing(_) {
+    if coach.below(3) == 0 { game.sit(coach.choice(game.absences.available())) }
+    before = copy game
+    :choosing(three) = before.phase else panic("it's still a whistle")
+    game.pick(coach.below(3))
+    game.finish_shift()
+    check(before, three, game)
+  }
+
+  game
+}
+
+test "a sitting child is on no card, and only rests" (seed: Int) {
+  _ = play_out_with_sitting(seed, (before, three, after) => {
+    id = before.sitting else return
+    expect not three.any(offer => offer.line.has(id))
+
+    var expected = copy before.team.children[id]
+    for _ in 0..after.shift_seconds { expected.rest(1) }
+    if after.team.seconds_today is 300 | 600 { expected.rest(40) }
+    expect after.team.children[id] == expected
+  })
+}
+
+test "a child stays sitting, except when the first card needs them for having played least" {
+  var needed = 0, sat_again = 0, sat_through_mishap = 0
+  for seed in 0..40 {
+    _ = play_out_with_sitting(seed, (before, three, after) => {
+      expect after.asked_to_sit == before.asked_to_sit
+      available = before.absences.available()
+      today = before.team.children.map(child => child.seconds_today)
+      season = before.team.children.map(child => child.seconds_this_season)
+      var is_needed = false
+      for times in [today, season] {
+        least = available.filter(id => available.all(other => times[id] <= times[other]))
+        expect least.any(id => three[0].line.has(id))
+        if least.size == 1 and least[0] == before.asked_to_sit { is_needed = true }
+      }
+
+      id = before.asked_to_sit else return
+      if available.has(id) {
+        expect before.sitting == if is_needed { none } else { id }
+      } else if after.absences.available().has(id) and after.sitting == id {
+        sat_through_mishap += 1
+      }
+
+      if is_needed { needed += 1 }
+      if is_needed and after.sitting == id { sat_again += 1 }
+    })
+  }
+
+  expect needed > 0 and sat_again > 0 and sat_through_mishap > 0
+}
+
+// Everything but who sits, and the cards.
+fn expect_same_play(a: Game, b: Game) {
+  expect a.team == b.team and a.friendships == b.friendships and a.absences == b.absences
+  expect a.goals_for == b.goals_for and a.goals_against == b.goals_against
+  expect a.unit == b.unit and a.puck == b.puck and a.events == b.events
+  expect a.rng.stand_in() == b.rng.stand_in()
+}
+
+test "sitting changes only the cards, which depend on who sits and not on who was tried" (
+  seed: Int,
+  tried: ChildId?,
+  id: ChildId?,
+) {
+  _ = play_out_with_sitting(seed, (before, _, _) => {
+    var direct = copy before, roundabout = copy before
+    direct.sit(id)
+    expect_same_play(direct, before)
+
+    roundabout.sit(tried)
+    roundabout.sit(id)
+    expect roundabout.phase == direct.phase and roundabout.sitting == direct.sitting
+
+    roundabout.sit(before.asked_to_sit)
+    expect roundabout.phase == before.phase and roundabout.sitting == before.sitting
+    expect_same_play(roundabout, before)
+  })
+}
+
+test "a child who's left sitting changes nothing about the next whistle but its cards" (
+  seed: Int,
+  id: ChildId,
+) {
+  var game = new_game(seed)
+  while game.phase is :choosing(_) {
+    game.pick(0)
+    var with_sitter = Game { ..game, asked_to_sit: id }
+    game.finish_shift()
+    with_sitter.finish_shift()
+    expect_same_play(with_sitter, game)
+  }
+}
+
+test "each game starts with nobody sitting" {
+  last = play_out_with_sitting(1, (_, _, _) => {})
+  expect last.asked_to_sit is not none
+  next = last.next(:elks)
+  expect next.asked_to_sit is none and next.sitting is none
+}

@@ -46,6 +46,15 @@ pub fn make(
   [first, second, third]
 }
 
+// Whether the first group can do without this child. It can't if nobody else who's available has
+// played as little, this season or today.
+pub fn can_spare(id: ChildId, team: Team, available: [ChildId]) -> Bool {
+  child = team.children[id]
+  others = available.filter(other => other != id)
+  others.any(other => team.children[other].seconds_this_season <= child.seconds_this_season)
+    and others.any(other => team.children[other].seconds_today <= child.seconds_today)
+}
+
 // What every whistle's offers promise. If several children tie for the least, one of them will do.
 pub spec fn are_fair(offers: [Offer; 3], team: Team, available: [ChildId]) -> Bool {
   (any id in offers[0].line {
@@ -71,7 +80,7 @@ pub spec fn has_pals(line: [ChildId], friendships: Friendships, available: [Chil
   friendships.has_pair_in(line) or not friendships.has_pair_in(available)
 }
 
-spec fn are_enough(available: [ChildId]) -> Bool { available.size >= 8 and are_distinct(available) }
+spec fn are_enough(available: [ChildId]) -> Bool { available.size >= 7 and are_distinct(available) }
 
 spec fn differ(a: [ChildId], b: [ChildId]) -> Bool {
   any id in a { not b.has(id) }
@@ -84,7 +93,7 @@ spec fn are_distinct(ids: [ChildId]) -> Bool {
 }
 
 fn least(available: [ChildId], seconds: fn(ChildId) -> (Int, Int)) -> ChildId {
-  available.min_by(seconds) else panic("at least eight children can always go on")
+  available.min_by(seconds) else panic("at least seven children can always go on")
 }
 
 type Bench { team: read Team, friendships: read Friendships, available: [ChildId] }
@@ -122,7 +131,7 @@ fn Bench.fill(self, plan: Plan, chosen: [ChildId], taken: [Line], edit rng: Rng)
       .max_by(
         id => hunches[id] + appeal(plan, @team.children[id], @friendships.among(id, line).size)
       )
-    line.push(best else panic("eight children can always make three different lines"))
+    line.push(best else panic("seven children can always make three different lines"))
   }
 
   Offer { plan, line: Line(line) }
@@ -133,7 +142,7 @@ fn completes(id: ChildId, group: [ChildId], line: Line) -> Bool {
 }
 
 // A group that's short rules out its own children, who are at most four, and at most one more for
-// each line that's taken. That leaves at least two of the eight.
+// each line that's taken. That leaves at least one of the seven.
 proof fn someone_can_be_added(available: [ChildId], group: [ChildId], taken: [Line]) {
   require are_enough(available), group.size < line_size, taken.size <= 2
   claim any id in available {

@@ -47,6 +47,35 @@ test "with three away, the other eight still make three different groups" (
   expect lines.all(line => line.all(id => available.has(id)))
 }
 
+test "with three away and one sitting, the other seven still make three different groups" (
+  seed: Int,
+  is_leading: Bool,
+) {
+  var rng = random.new(seed)
+  left = rng.sample(roster.ids(), 7)
+  lines = offers_for(Team.new(), left, is_leading, seed).map(offer => offer.line.sorted())
+  expect Set.of(lines).size == 3
+  expect lines.all(line => line.all(id => left.has(id)))
+}
+
+test "any child can be spared but one who's alone in having played least, this season or today" {
+  var team = Team.new()
+  expect roster.ids().all(id => can_spare(id, team, roster.ids()))
+  play(edit team, [0, 1, 2, 3, 4], 900)
+  play(edit team, [5, 6, 7, 8, 9], 100)
+  team.start_game()
+  play(edit team, [1, 2, 3, 4, 10], 10)
+  play(edit team, [5, 6, 7, 8, 9], 10)
+  expect roster.ids().filter(id => not can_spare(id, team, roster.ids())) == [0, 10]
+
+  // A tie with a child who's away is no help.
+  available: List<ChildId> = [0, 1, 2, 3, 4, 5, 6, 7]
+  team.start_game()
+  play(edit team, [0, 1, 2, 3, 4], 10)
+  play(edit team, [0, 1, 2, 5, 6], 10)
+  expect can_spare(7, team, roster.ids()) and not can_spare(7, team, available)
+}
+
 test "the strong group attacks until the team is ahead, and then defends" (seed: Int) {
   chasing = offers_for(Team.new(), roster.ids(), false, seed)[1]
   leading = offers_for(Team.new(), roster.ids(), true, seed)[1]
