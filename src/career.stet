@@ -1,7 +1,7 @@
 // A career: three seasons, one after another, and the page that the coach has reached.
 import random
 import ./game { Choice, has_finished_shift }
-import ./roster { year_count }
+import ./roster { ChildId, year_count }
 import ./scoring { Report }
 import ./season { Season }
 
@@ -9,7 +9,7 @@ import ./season { Season }
 pub type Page = game | summary | changes | career
 
 // All that the coach does to a career. The rest follows from the seed.
-pub type Move = pick(Choice) | go_on
+pub type Move = pick(Choice) | go_on | sit(ChildId?)
 
 pub type Career {
   pub readonly seed: Int,
@@ -23,7 +23,7 @@ pub type Career {
   pub readonly earlier_best: Int?,
 }
 
-// The same seed and the same picks give the same career.
+// The same seed and the same moves give the same career.
 pub fn Career.new(seed: Int, earlier_best: Int? = none) -> Career {
   Career { seed, season: Season.new(seed), earlier_best }
 }
@@ -35,6 +35,7 @@ pub fn Career.replay(edit self, move: Move) -> Bool {
       @pick(choice)
       @finish_shift()
     }
+    :sit(id) if @season.game.phase is :choosing(_) => @sit(id)
     :go_on if @season.game.phase is :over and @page is not :career => @go_on()
     else => return false
   }
@@ -45,6 +46,14 @@ pub fn Career.replay(edit self, move: Move) -> Bool {
 pub fn Career.pick(edit self, choice: Choice) {
   @season.game.pick(choice)
   @moves.push(:pick(choice))
+}
+
+pub fn Career.sit(edit self, id: ChildId?) {
+  @season.game.sit(id)
+
+  // Only the last of these at a whistle matters, so changes of mind can't make the save too large.
+  if @moves.last() is some(:sit(_)) { _ = @moves.pop() }
+  @moves.push(:sit(id))
 }
 
 pub fn Career.play_second(edit self) { @season.game.play_second() }

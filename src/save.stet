@@ -10,8 +10,8 @@ import ./career { Career, Move }
 const heading = "Everybody Gets a Shift\n"
 const checksum_size = 4
 
-// No career needs more, since a period has at most 38 shifts.
-pub const max_bytes = 8 << 10
+// No career needs more, since a period has at most 38 shifts, each with at most two moves.
+pub const max_bytes = 16 << 10
 
 data Save { seed: Int, moves: List<Move>, earlier_best: Int? }
 Save is Bytes { is_saved = true }

@@ -1,5 +1,6 @@
 import random
 import ./coaches { Coach }
+import ./roster { ChildId }
 
 fn after_shifts_of_1(seed: Int, count: Size) -> Career {
   var career = Career.new(seed)
@@ -27,6 +28,7 @@ fn expect_same(a: Career, b: Career) {
   (x, y) = (a.season.game, b.season.game)
   expect x.team == y.team and x.friendships == y.friendships and x.absences == y.absences
   expect x.phase == y.phase and x.unit == y.unit and x.events == y.events
+  expect x.asked_to_sit == y.asked_to_sit and x.sitting == y.sitting
   expect a.season.report() == b.season.report()
 }
 
@@ -56,6 +58,45 @@ test "a career that's resumed on every page, and during shifts, goes as it does 
   }
 }
 
+test "a career that's resumed with a child sitting goes as it does in one go" (seed: Int) {
+  set_time_limit(120s)
+  var straight = Career.new(seed), resumed = Career.new(seed), rng = random.new(seed)
+  while straight.season.game_number() < 3 {
+    if straight.season.game.phase is :over {
+      straight.go_on()
+      resumed.go_on()
+    }
+
+    for _ in 0..rng.below(3) {
+      id = if rng.chance(0.2) {
+        none
+      } else {
+        rng.choice(straight.season.game.absences.available())
+      }
+
+      straight.sit(id)
+      resumed.sit(id)
+    }
+
+    if rng.below(4) == 0 { resumed = decode(encode(resumed)) }
+    expect_same(straight, resumed)
+
+    choice = rng.below(3)
+    expect straight.replay(:pick(choice)) and resumed.replay(:pick(choice))
+  }
+}
+
+test "a save doesn't grow with changes of mind" {
+  var once = after_shifts_of_1(7, 8), dithered = after_shifts_of_1(7, 8)
+  for i in 0..100 {
+    dithered.sit(if i % 3 == 0 { none } else { ChildId(i % 11) })
+  }
+
+  once.sit(2)
+  dithered.sit(2)
+  expect encode(dithered) == encode(once)
+}
+
 test "a save that's cut short, added to, or changed in any bit is refused" {
   saved = encode(after_shifts_of_1(7, 8))
   for size in 0..saved.size { expect decode(saved[..size]) fails Unreadable(_) }
@@ -73,7 +114,8 @@ test "a shopping list isn't a save" {
 
 test "moves that can't be made are refused, even with the right checksum" {
   over = finished(2, :dutiful).moves
-  moves: List<Move> = each([:go_on], List.filled(200, :pick(0)), over + [:go_on], over + [:pick(0)])
+  moves: List<Move> =
+    each([:go_on], List.filled(200, :pick(0)), over + [:go_on], over + [:pick(0)], over + [:sit(0)])
   contents = concat([heading, bytes.encode(Save { seed: 2, moves, earlier_best: none })])
   expect decode(concat([contents, checksum(contents)])) fails Unreadable.damaged
 }
@@ -87,8 +129,12 @@ test "an old save opens with the career that it was written with" {
   expect career.season.year() == 3 and career.total() == 108
 }
 
-test "there's room for a career with a whistle every 8 seconds" {
-  moves = List.filled(15 * 3 * 38, Move.pick(2)) + List.filled(20, Move.go_on)
+test "there's room for a career with a whistle every 8 seconds, and a child sat down at each" {
+  whistles = 15 * 3 * 38
+  sitter: ChildId? = each(none, 10)
+  moves = List.filled(whistles, Move.sit(sitter))
+    + List.filled(whistles, Move.pick(2))
+    + List.filled(20, Move.go_on)
   save = Save { seed: Int.min_value(), moves, earlier_best: 300 }
   expect heading.size + bytes.encode(save).size + checksum_size <= max_bytes
 }
