@@ -2,6 +2,7 @@
 import system { FsError }
 import ./career { Career }
 import ./game { Choice, has_finished_shift }
+import ./roster { ChildId }
 import ./team { Line }
 
 pub type HelpPage = rules | careers
@@ -36,6 +37,13 @@ pub fn App.pick(edit self, choice: Choice) {
   :playing(line) = @career.season.game.phase else panic("a pick starts a shift")
   @on_rink = line
   @has_unsaved_picks = true
+  @is_save_due = true
+}
+
+// Sits this child down, or brings them back. It does nothing if they're away with a mishap.
+pub fn App.toggle_sitting(edit self, id: ChildId) {
+  if @career.season.game.absences.mishap_of(id) is not none { return }
+  @career.sit(if @career.season.game.asked_to_sit == id { none } else { id })
   @is_save_due = true
 }
 

@@ -43,7 +43,7 @@ fn child_row(game: Game, id: ChildId) -> List<Run> {
   is_on_ice = game.phase is :playing(line) and line.has(id)
   name_style = if is_on_ice {
     look.accent
-  } else if mishap is none {
+  } else if mishap is none and game.sitting != id {
     look.plain
   } else {
     look.faint
@@ -60,6 +60,10 @@ fn child_row(game: Game, id: ChildId) -> List<Run> {
   runs.push(
     if mishap is some(reason) {
       run("({reason.label})", look.bad)
+    } else if game.sitting == id {
+      run("(sitting)", look.strong)
+    } else if game.asked_to_sit == id {
+      run("(can't sit)", look.worrying)
     } else {
       run(
         game.friendships.of(id).map(friend => game.team.children[friend].name).join(" "),

@@ -87,6 +87,34 @@ test "quitting at a whistle comes back to it, and a kill comes back where the sh
   })
 }
 
+// The last release before children could sit wrote this, after eight shifts of 1 from seed 7.
+const old_save: [u8] = embed "golden/eight_shifts.save"
+
+test "a save from before children could sit resumes, with nobody sitting" with scenarios {
+  scenarios.run(main.main, autostart: false, () => {
+    write_file("old", old_save)
+    game = open("--save old")
+    expect screen(game) == screen(after_eight_shifts()) and not screen(game).contains("(sitting)")
+    expect read_file_bytes("career") == read_file_bytes("old")
+    expect squeeze(press(game, "2 ")).contains("Gophers 2 - 4 Elks 2nd period 4:10")
+  })
+}
+
+test "a child who was sitting still is after quitting, and one who was brought back isn't"
+    with scenarios {
+  scenarios.run(main.main, autostart: false, () => {
+    keys = each("l", "l2 ", "l2 l", "lw", "ll")
+    first = after_eight_shifts()
+    whistle = press(first, keys)
+    expect whistle.contains("(sitting)") == (keys is not "l2 l" | "ll")
+    quit_unasked(first)
+
+    second = open("--save career")
+    expect screen(second) == whistle
+    expect press(second, "3 ") == press(open("--seed 7"), "1 ".repeat(8) + keys + "3 ")
+  })
+}
+
 test "a save with another seed, one that's in use, half of one and a shopping list are refused"
     with scenarios {
   scenarios.run(main.main, autostart: false, () => {

@@ -13,6 +13,7 @@ import ./offers { Offer }
 import ./offers_view
 import ./report_view
 import ./rink_view
+import ./roster
 import ./summary_view
 import ./team { Line }
 
@@ -112,9 +113,16 @@ fn game_screen(edit app: App) {
 
 fn choose_group(edit app: App, three: [Offer; 3]) {
   offers_view.cards(app.career.season.game, three)
-  keys(app, [("1 2 3", "send a group out")])
+  keys(app, [("1 2 3", "send a group out"), ("a-z", "sit")])
   for choice, key in ['1', '2', '3'] {
     if ui.is_pressed(:char(key)) { return app.pick(choice) }
+  }
+
+  for id in roster.ids() {
+    initial = Char(app.career.season.game.team.children[id].name[0])
+    if ui.is_pressed(:char(initial)) or ui.is_pressed(:char(initial.lower_ascii())) {
+      return app.toggle_sitting(id)
+    }
   }
 }
 

@@ -417,3 +417,184 @@ test "a promise that was broken in year 1 isn't brought up in year 2" {
     expect not press(edit session, edit app, "\r").contains("broken")
   }
 }
+
+// Seed 3, after this many shifts of the second card.
+fn after_shifts_of_2(count: Size) -> App {
+  var app = at_bench(3), session = ui.Session.new((80, 24))
+  _ = press(edit session, edit app, "2 ".repeat(count))
+  app
+}
+
+// The children are on rows 3 to 13, and the cards on rows 15 to 22.
+fn bench_row(text: Str, id: Int) -> Text { squeeze(text.lines()[3 + id].first_chars(48)) }
+
+fn cards(text: Str) -> Text { text.lines()[15..23].join("\n") }
+
+// The children whose rows say that they're sitting.
+fn sitters(text: Str) -> List<Text> {
+  rows = roster.ids().map(id => bench_row(text, id)).filter(row => row.ends_with("(sitting)"))
+  rows.filter_map(
+    row => row.words().first_where(word => word[0].is_letter()).map(name => Text(name))
+  )
+}
+
+test "an initial sits a child down, and they stay off the cards and the ice" {
+  var app = after_shifts_of_2(10), session = ui.Session.new((80, 24))
+  before = screen(edit session, edit app)
+  expect squeeze(before).contains("Gophers 3 - 1 Elks 2nd period 1:53")
+  expect before.contains("The snipers") and bench_row(before, 0).ends_with("6:47 6:47 Pip")
+  expect app.career.season.game.phase is :choosing(three)
+    and three[1].line.sorted() == [0, 2, 3, 4, 5]
+  expect squeeze(before.lines()[23]) == "1 2 3 send a group out a-z sit ? help q quit"
+
+  sat = press(edit session, edit app, each("m", "M"))
+  expect sitters(sat) == ["Maya"] and not cards(sat).contains("Maya")
+  expect sat.lines()[..15].join("\n").replace("(sitting)", "Pip      ")
+    == before.lines()[..15].join("\n")
+
+  expect sitters(press(edit session, edit app, "1")) == ["Maya"]
+  next = press(edit session, edit app, " ")
+  expect bench_row(next, 0).ends_with("6:47 6:47 (sitting)") and not cards(next).contains("Maya")
+}
+
+test "the same initial again brings back the screen, and the game goes on as if it weren't pressed" {
+  var app = after_shifts_of_2(10)
+  var untouched = after_shifts_of_2(11)
+  var session = ui.Session.new((80, 24))
+  before = screen(edit session, edit app)
+  expect press(edit session, edit app, each("mm", "mM", "mtt", "mtmm")) == before
+
+  next = press(edit session, edit app, "2 ")
+  expect squeeze(next).contains("Gophers 3 - 2 Elks 2nd period 1:37")
+  expect bench_row(next, 0).ends_with("7:03 7:03 Pip")
+    and next == screen(edit session, edit untouched)
+  expect play_game(edit session, edit app, "123") == play_game(edit session, edit untouched, "123")
+}
+
+test "another initial sits that child instead, and each child always gives the same cards" {
+  var app = after_shifts_of_2(10)
+  var direct = after_shifts_of_2(10)
+  var session = ui.Session.new((80, 24))
+  maya = press(edit session, edit app, "m")
+  tess = press(edit session, edit app, "T")
+  expect sitters(tess) == ["Tess"] and not cards(tess).contains("Tess")
+  expect tess == press(edit session, edit direct, "t")
+  expect press(edit session, edit app, "m") == maya
+}
+
+test "a child can sit for the rest of a game, and the next opens with nobody sitting" {
+  var app = after_shifts_of_2(11), session = ui.Session.new((80, 24))
+  _ = press(edit session, edit app, "m")
+  lobby = play_game(edit session, edit app, "1")
+  expect lobby.lines().any(row => row.contains("Maya ") and row.contains(" 7:03"))
+  next = press(edit session, edit app, "\r")
+  expect next.contains("Game 2 of 5") and not next.contains("sit)") and sitters(next).is_empty()
+}
+
+test "the initial of a child who's away does nothing, and nor does one that's nobody's" {
+  var app = after_shifts_of_2(9), session = ui.Session.new((80, 24))
+  before = press(edit session, edit app, each("", "m"))
+  moves = copy app.career.moves
+  expect bench_row(before, 9).ends_with("(hiccups)")
+  expect press(edit session, edit app, each("i", "I", "x")) == before and app.career.moves == moves
+}
+
+test "an initial sits nobody in the help, in a question, during a shift, or in a small window" {
+  var app = after_shifts_of_2(9), session = ui.Session.new((80, 24))
+  _ = press(edit session, edit app, each("?m\r", "qmNYn", "2m "))
+  session.resize((40, 10))
+  _ = press(edit session, edit app, "m")
+  session.resize((80, 24))
+  text = screen(edit session, edit app)
+  expect text.contains("Owed a turn") and sitters(text).is_empty()
+}
+
+test "an initial sits nobody while the rink is still shown after the whistle" {
+  var app = after_shifts_of_2(9), session = ui.Session.new((80, 24))
+  _ = press(edit session, edit app, "2")
+  app.career.finish_shift()
+  before = screen(edit session, edit app)
+  expect before.contains("skip to the whistle") and press(edit session, edit app, "m") == before
+}
+
+test "an initial does nothing in the lobby, on a summary or between years" {
+  var app = at_bench(1), session = ui.Session.new((80, 24))
+  Coach.dutiful.play_year(edit app.career)
+  page = press(edit session, edit app, each("", "\r", "\r\r"))
+  moves = copy app.career.moves
+  expect press(edit session, edit app, "my") == page and app.career.moves == moves
+}
+
+test "the n and y that answer a question don't sit Noah or Yuri" {
+  var app = after_shifts_of_2(10), session = ui.Session.new((80, 24))
+  before = screen(edit session, edit app)
+  expect press(edit session, edit app, "q").contains("Leave the rink?")
+  expect press(edit session, edit app, "n") == before
+  sat = press(edit session, edit app, "n")
+  expect sitters(sat) == ["Noah"] and not sat.contains("new career")
+
+  Coach.dutiful.play_year(edit app.career)
+  fresh = press(edit session, edit app, "\rny")
+  expect fresh.contains("Year 1, Game 1 of 5") and sitters(fresh).is_empty()
+}
+
+test "a sitting child's mishap is shown until it's over, and then they're still sitting" {
+  var app = after_shifts_of_2(3), session = ui.Session.new((80, 24))
+  expect sitters(press(edit session, edit app, "i")) == ["Ines"]
+  var text = Text()
+  while app.career.season.game.absences.mishap_of(9) is none {
+    text = press(edit session, edit app, "2 ")
+  }
+
+  expect bench_row(text, 9).ends_with("(hiccups)") and press(edit session, edit app, "i") == text
+  while app.career.season.game.absences.mishap_of(9) is not none {
+    text = press(edit session, edit app, "2 ")
+  }
+
+  expect sitters(text) == ["Ines"] and not cards(text).contains("Ines")
+}
+
+test "a child who's alone in having played least can't sit until they've had a turn" {
+  var app = at_bench(7), session = ui.Session.new((80, 24))
+  before = press(edit session, edit app, "1 ".repeat(8))
+  asked = press(edit session, edit app, "y")
+  expect bench_row(asked, 8).ends_with("2:12 2:12 (can't sit)") and sitters(asked).is_empty()
+  expect cards(asked) == cards(before) and cards(asked).contains("Yuri")
+  expect press(edit session, edit app, "y") == before
+
+  // Yuri passes Noah and Ines during this shift, but isn't shown as sitting while on the ice.
+  _ = press(edit session, edit app, "y1")
+  for _ in 0..7 { app.career.play_second() }
+  expect bench_row(screen(edit session, edit app), 8).ends_with("2:19 2:19 (can't sit)")
+  expect sitters(press(edit session, edit app, " ")) == ["Yuri"]
+}
+
+test "each child's initial sits that child, in every year" (seed: Int, year: Year) {
+  var app = at_bench(seed), session = ui.Session.new((80, 24))
+  Coach.ruthless.play_up_to(year, edit app.career)
+  for child in copy app.career.season.game.team.children {
+    text = press(edit session, edit app, child.name.first_bytes(1).lower_ascii())
+    expect sitters(text) == [child.name] and not cards(text).contains(child.name)
+  }
+}
+
+test "whatever keys are pressed, a child who's shown as sitting is on no card and gets no time" (
+  seed: Int,
+) {
+  set_time_limit(120s)
+  var app = at_bench(seed), session = ui.Session.new((80, 24)), rng = random.new(seed)
+  for _ in 0..100 {
+    key = rng.choice(["1", "2", "3", "m", "o", "K", "n", "y", "P", "\r", ""]) else ""
+    text = press(edit session, edit app, key)
+    children = copy app.career.season.game.team.children
+    shown = sitters(text)
+    expect shown.size <= 1 and not text.contains("…")
+
+    _ = press(edit session, edit app, if key is "1" | "2" | "3" { " " } else { "" })
+    for id, child in children {
+      if not shown.has(child.name) { continue }
+      expect not cards(text).contains(child.name)
+      expect app.career.season.game.team.children[id].seconds_today == child.seconds_today
+    }
+  }
+}
