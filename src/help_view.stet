@@ -14,7 +14,8 @@ pub fn rules() {
     ui.text(
       "It's thirty below outside the rink, and not much better inside. You coach the eleven Coteau "
         + "Gophers, and you've promised their parents equal time on the ice. At each whistle you "
-        + "send out one of three groups. They might be out there for ten seconds, or two minutes."
+        + "send out one of three groups. They might be out there for ten seconds, or two minutes. Children improve only on the "
+        + "ice, and beginners improve fastest."
     )
 
     ui.column(() => {
@@ -29,9 +30,11 @@ pub fn rules() {
       )
       explain([run("2:10", look.worrying)], "Ice time today, in yellow if it's falling behind.")
       explain([run("▸", look.worrying)], "Has played least this season.")
+      explain(
+        [run("a-z", look.accent)],
+        "At a whistle, an initial sits that child down or brings them back.",
+      )
     })
-
-    ui.text("Children improve only on the ice, and beginners improve fastest.")
 
     ui.column(() => {
       ui.label(
@@ -85,6 +88,14 @@ pub fn careers() {
         "Your career is saved as you go, under your home folder or in the file that --save names. "
           + "With --seed alone, nothing is saved. A pick is final: if you quit during a shift, you "
           + "come back to where it ends."
+      )
+    })
+
+    ui.column(() => {
+      ui.label("Sitting a child down", style: look.strong)
+      ui.text(
+        "They're on no card until you bring them back or sit another, or the game ends. One who "
+          + "alone has played least, today or this season, can't sit."
       )
     })
   })

@@ -262,6 +262,14 @@ test "Space turns to the help on careers and back, and Enter leaves from either 
   expect press(edit session, edit app, "?") == rules
 }
 
+test "the help explains sitting a child down" {
+  var app = App.new(1), session = ui.Session.new((80, 24))
+  expect screen(edit session, edit app)
+    .contains("an initial sits that child down or brings them back.")
+  second = squeeze(press(edit session, edit app, " "))
+  expect second.contains("They're on no card until") and second.contains("this season, can't sit.")
+}
+
 test "q asks before it throws a season away" {
   var app = at_bench(1), session = ui.Session.new((80, 24))
   expect press(edit session, edit app, "1 q").contains("Leave the rink?")

@@ -66,6 +66,11 @@ fn main() {
   usual.expect_exit("q", 0)
   open("{program}", "Last shift").expect_exit("q", 0)
 
+  var sitter = open("{program} --seed 3 --save sitting", "a-z sit")
+  sitter.press("2 ".repeat(10) + "m", "6:47 (sitting)")
+  sitter.expect_exit("q", 0)
+  open("{program} --save sitting", "6:47 (sitting)").expect_exit("q", 0)
+
   var first = open("{program} --seed 7 --save career", "Owed a turn")
   first.press("1 ".repeat(8), "2nd period  4:37")
   first.press("2", "skip to the whistle")
