@@ -62,6 +62,16 @@ pub type Game {
   claim if @phase is :choosing(three) {
     offers.has_pals(three[2].line, @friendships, @absences.available().filter(id => id != @sitting))
   }
+  // A sitting child is on no card, and isn't on the ice.
+  claim if @sitting is some(id) and @phase is :choosing(three) {
+    every offer in three { not offer.line.has(id) }
+  }
+  claim if @sitting is some(id) and @phase is :playing(line) { not line.has(id) }
+  // Nobody sits unasked, and only having played least keeps a child from it.
+  claim @sitting is none or @sitting == @asked_to_sit
+  claim if @asked_to_sit is some(id) and @phase is :choosing(_) {
+    (@sitting is none) == offers.has_played_least_alone(id, @team, @absences.available())
+  }
   claim @team.seconds_today <= game_seconds
   claim (@phase is :over) == (@team.seconds_today == game_seconds)
 
@@ -73,7 +83,7 @@ pub fn Game.new(
 ) -> Game {
   claim never panics  // So there are always three groups for the opening faceoff.
   claim result.phase is :choosing(_) and result.goals_for == 0 and result.goals_against == 0
-  claim result.friendships == old friendships
+  claim result.friendships == old friendships and result.asked_to_sit is none
   claim every id in 0..team_size {
     result.team.children[id].skills() == (old team).children[id].skills()
   }
@@ -93,6 +103,7 @@ pub fn Game.new(
 pub fn Game.next(self, rival: Rival) -> Game {
   claim result.phase is :choosing(_) and result.goals_for == 0 and result.goals_against == 0
   claim result.friendships == @friendships and has_had_a_week_off(@team, result.team)
+  claim result.asked_to_sit is none
 
   Game.new(rival, copy @team, copy @friendships, @rng)
 }
@@ -100,8 +111,26 @@ pub fn Game.next(self, rival: Rival) -> Game {
 // Asks this child to sit in place of any other, or nobody to, and makes the offers again.
 pub fn Game.sit(edit self, id: ChildId?) {
   require @phase is :choosing(_)
+  claim never panics  // So there are always three groups, whoever is away and whoever sits.
+  claim @phase is :choosing(_) and @asked_to_sit == id
+
+  // Nothing else changes: not the clock, the score, the opponents, the mishaps or the luck to come.
+  claim identical(self, Game { ..old self, phase: @phase, asked_to_sit: id, sitting: @sitting })
 
   _ = @make_offers(id)
+}
+
+// Trying another child first makes no difference.
+pub proof fn sitting_is_no_way_to_fish(game: Game, tried: ChildId?, id: ChildId?) {
+  require game.phase is :choosing(_)
+  claim identical(after_sitting(after_sitting(game, tried), id), after_sitting(game, id))
+}
+
+fn after_sitting(take game: Game, id: ChildId?) -> Game {
+  require game.phase is :choosing(_)
+
+  game.sit(id)
+  game
 }
 
 // Sends one of the offered groups out.
@@ -109,6 +138,7 @@ pub fn Game.pick(edit self, choice: Choice) {
   require @phase is :choosing(_)
   claim old @phase is :choosing(three) and @phase == :playing(three[choice].line)
   claim @team == old @team and @shift_seconds == 0
+  claim @asked_to_sit == old @asked_to_sit and @sitting == old @sitting
 
   :choosing(three) = @phase else panic("it isn't a whistle")
   @phase = :playing(copy three[choice].line)
@@ -130,6 +160,10 @@ pub fn Game.play_second(edit self) {
   }
 
   claim @team.seconds_today == old @team.seconds_today + 1
+
+  // A sitting child only rests, and is still asked to sit at the next whistle.
+  claim if old @sitting is some(id) { has_rested(old @team.children[id], @team.children[id]) }
+  claim @asked_to_sit == old @asked_to_sit
 
   // They stay on until there's a whistle.
   claim if @phase is :playing(_) { @phase == old @phase }
@@ -161,6 +195,7 @@ pub fn Game.play_second(edit self) {
 // Plays on to the next whistle. If play has already stopped, it does nothing.
 pub fn Game.finish_shift(edit self) {
   claim has_finished_shift(old self, self)
+  claim @asked_to_sit == old @asked_to_sit
   claim terminates
 
   while @phase is :playing(_) {
@@ -243,6 +278,8 @@ fn Game.change_lines(edit self) {
 
 // Returns the generator as the offers leave it, which is the same whoever sits.
 fn Game.make_offers(edit self, asked_to_sit: ChildId?) -> Rng {
+  proved require @phase is not :over
+
   available = @absences.available()
   @asked_to_sit = asked_to_sit
   @sitting = if asked_to_sit is some(id) and offers.can_spare(id, @team, available) {
@@ -253,6 +290,10 @@ fn Game.make_offers(edit self, asked_to_sit: ChildId?) -> Rng {
 
   var rng = copy @offers_rng
   candidates = available.filter(id => id != @sitting)
+
+  // Only one child sits, so at least seven are left.
+  proof pigeonhole(available, id => id, candidates + [@sitting else 0])
+
   is_leading = @goals_for > @goals_against
   @phase = :choosing(offers.make(@team, @friendships, candidates, is_leading, edit rng))
   rng

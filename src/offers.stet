@@ -46,13 +46,24 @@ pub fn make(
   [first, second, third]
 }
 
-// Whether the first group can do without this child. It can't if nobody else who's available has
-// played as little, this season or today.
+// Whether the first group can do without this child.
 pub fn can_spare(id: ChildId, team: Team, available: [ChildId]) -> Bool {
+  claim result == not has_played_least_alone(id, team, available)
+
   child = team.children[id]
   others = available.filter(other => other != id)
   others.any(other => team.children[other].seconds_this_season <= child.seconds_this_season)
     and others.any(other => team.children[other].seconds_today <= child.seconds_today)
+}
+
+// Everyone else who's available has played more this season, or everyone has today.
+pub spec fn has_played_least_alone(id: ChildId, team: Team, available: [ChildId]) -> Bool {
+  (every other in available {
+    other == id or team.children[other].seconds_this_season > team.children[id].seconds_this_season
+  })
+    or (every other in available {
+      other == id or team.children[other].seconds_today > team.children[id].seconds_today
+    })
 }
 
 // What every whistle's offers promise. If several children tie for the least, one of them will do.
