@@ -28,7 +28,7 @@ Build it with `stet build`, and run it in a terminal of at least 80 by 24:
     tmp/main --seed 5 --save FILE  # starts that career in FILE, or resumes it
 
 `1`, `2` or `3` sends a group out, Space skips to the whistle, Enter moves on, `?` shows the help
-and `q` quits. Space turns the help's page.
+and `q` quits. Space turns the help's page. At a whistle, a child's initial sits them down.
 
 A season is worth 100 points:
 - **50 for winning:** 10 for a win, and 5 for a tie.
@@ -39,6 +39,20 @@ A season is worth 100 points:
 
 If any child plays less than 2:45 in a game, the promise is broken for the season, and later games
 don't mend it. That takes no further points, but no total will then earn you praise.
+
+## Sitting a child down
+At a whistle, press a child's initial, in either case, to get three cards without them. Their row on
+the bench says "(sitting)". They stay there until you press it again, another initial sits that
+child instead, or the game ends. It's ordinary bench time: they recover, and the points and the
+promise count the minutes that they lose.
+
+Sitting takes no time and brings no new luck. At one whistle, the same child always gives the same
+cards, and changing your mind back leaves the game as it was. The initial of a child who's away with
+a mishap does nothing.
+
+The child with the least ice time is always on a card. So while every other available child has
+played more, today or this season, the row says "(can't sit)" and you get the usual cards. The child
+sits again at the first whistle where that's no longer so.
 
 ## A career
 A career is three seasons, worth 300 points. The minutes you give now make the team you get later.
@@ -56,8 +70,9 @@ best total. It asks first if this career is unfinished.
 
 ## Saving
 The save is `~/.local/share/everybody-gets-a-shift/career`, unless `--save` names another file. The
-game opens on the help, and then returns to where you left off. A pick is final: if you quit during
-a shift, or the program is killed, you come back to where that shift ends.
+game opens on the help, and then returns to where you left off, with the same child sitting. A pick
+is final: if you quit during a shift, or the program is killed, you come back to where that shift
+ends.
 
 If saving fails, play goes on, the bottom row says "Not saved", and the last good save survives. `q`
 asks first only when an unfinished career has picks that aren't saved.
@@ -69,13 +84,19 @@ as it was. To start over from a damaged save, move it or remove it.
 ## What's proved
 - The skaters' recorded seconds total five times the seconds played, today and over the season.
 - At every whistle, the first group includes an available child with the least ice time this season,
-  and one with the least today.
-- At least eight children can always go on, and making three groups from them never fails. The
-  groups differ, and each is five different children who can go on.
+  and one with the least today. That holds whoever is asked to sit.
+- At least eight children are always available, and making three groups never fails, even with one
+  of them sitting. The groups differ, and each is five different children who can go on.
+- A sitting child is in no group, gets no ice time, and gets no more tired.
+- The child who's asked to sit does, unless every other available child has played more, today or
+  this season. Nobody else sits. The request lasts from whistle to whistle, and each game starts
+  with none.
+- Sitting a child changes only who sits and the groups: not the clock, the score, the opponents, the
+  mishaps or the random numbers to come. Trying another child first makes no difference.
 - The second group is the one to hold the lead exactly when the Gophers are ahead. That its children
   suit the job is only tested.
-- The third group has a pair of friends in it whenever two friends can both go on. That two always
-  can is only tested.
+- The third group has a pair of friends in it whenever two friends are available and neither is
+  sitting. That two always are, if nobody sits, is only tested.
 - Until the whistle, each second goes to the five who were picked, and to nobody else. That holds
   for skipping to the whistle too, which can't run forever or leave play going.
 - Play stops at the end of every period, and nothing else ends a shift in under 8 seconds.
@@ -107,11 +128,11 @@ as it was. To start over from a damaged save, move it or remove it.
 - Those about fairness, the verdict and who leaves start from each game's report. Copying the times
   and goals into it, adding up the points, and the words for each verdict are only tested.
 - A child is available if no mishap is on record for them. Keeping that record is only tested.
-- Setting up a game's first whistle and changing lines are proved never to stop with an error. For
-  the rest, such as moving the puck and drawing, that's only tested, and the proofs are about the
-  steps that finish.
-- That a pick comes at a whistle, a second is played during a shift, and the next game or year
-  starts after the last has ended, is checked on every call.
+- Setting up a game's first whistle, changing lines and sitting a child are proved never to stop
+  with an error. For the rest, such as moving the puck and drawing, that's only tested, and the
+  proofs are about the steps that finish.
+- That picking and sitting come at a whistle, a second is played during a shift, and the next game
+  or year starts after the last has ended, is checked on every call.
 
 ## What's only tested
 - That the screen shows the right figures. Tests play seasons from every year with a stopwatch of
@@ -119,6 +140,10 @@ as it was. To start over from a damaged save, move it or remove it.
   summary and the career page. Others read back the rink, and the page of who leaves.
 - That quitting and resuming never changes a career. Tests compare resumed careers with ones played
   in a sitting, and one runs the program through three years, quitting at every whistle and page.
+- That "(sitting)" is shown for the child who sits, that changing your mind back returns the earlier
+  cards, and that a child who's left sitting doesn't change the next whistle's luck.
+- That a career with nobody sat down plays as it did before children could sit. The figures from
+  chosen seeds, and two saves from then, are the evidence.
 - Refusing a file, and keeping the last good save through a full or failing disk, a kill, a power
   cut and a second copy.
 - The newcomers' skills and initials, and which friendships last into the next year.
@@ -133,7 +158,7 @@ as it was. To start over from a damaged save, move it or remove it.
 A few tests in view.tests, changes_view.tests, saving.tests, main.tests and test/run.stet pin the
 figures from chosen seeds, and retuning the game means updating those. No rule in NOTES.md relies on
 them. But a save holds only a seed and the coach's moves, so retuning also changes the careers that
-are already saved. save.tests keeps an old save to catch that.
+are already saved. save.tests and saving.tests each keep an old save to catch that.
 
 ## The files in src/
 | File | What it's for |
