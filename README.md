@@ -83,51 +83,56 @@ as it was. To start over from a damaged save, move it or remove it.
 
 ## What's proved
 - The skaters' recorded seconds total five times the seconds played, today and over the season.
+- At least eight children are always available, which means that they aren't away with a mishap.
 - At every whistle, the first group includes an available child with the least ice time this season,
   and one with the least today. That holds whoever is asked to sit.
-- At least eight children are always available, and making three groups never fails, even with one
-  of them sitting. The groups differ, and each is five different children who can go on.
+- Making three groups never fails, even with a child sitting. The groups differ, and each is five
+  different children who can go on.
 - A sitting child is in no group, gets no ice time, and gets no more tired.
 - The child who's asked to sit does, unless every other available child has played more, today or
   this season. Nobody else sits. The request lasts from whistle to whistle, and each game starts
   with none.
-- Sitting a child changes only who sits and the groups: not the clock, the score, the opponents, the
-  mishaps or the random numbers to come. Trying another child first makes no difference.
-- The second group is the one to hold the lead exactly when the Gophers are ahead. That its children
-  suit the job is only tested.
+- At the whistle where you sit a child, only who sits and the groups change: not the clock, the
+  score, the opponents, the mishaps or the luck. Trying another child first makes no difference.
+  That leaving a child sitting doesn't change the luck at later whistles is only tested.
+- The second group is "Hold the lead" when your team is ahead, and "Go for a goal" otherwise. That
+  its children suit the job is only tested.
 - The third group has a pair of friends in it whenever two friends are available and neither is
-  sitting. That two always are, if nobody sits, is only tested.
+  sitting. That there's always such a pair when nobody sits is only tested.
 - Until the whistle, each second goes to the five who were picked, and to nobody else. That holds
   for skipping to the whistle too, which can't run forever or leave play going.
 - Play stops at the end of every period, and nothing else ends a shift in under 8 seconds.
 - Resting never makes a child more tired: on the bench, at an intermission or between games.
-- A child's skills change only with time on the ice, and more time never lowers them. Tiredness
-  never raises them, and leaves at least half, rounded down. That a group's strength and the play on
-  the ice go by what it leaves is only tested.
+- A child's skills change only with time on the ice, and more time never lowers them.
+- Tiredness never raises a child's skills, and leaves at least half of them, rounded down. That a
+  tired child then plays at those lower skills is only tested.
 - Each new game starts at 0-0, with everyone fresh, and with the season's ice time and the
   friendships as the last game left them.
 - A game's fairness is 5, less 1 for each minute, or part of one, that each child is short of 5:30,
   and never below 0.
-- A season in which any child played less than 2:45 in a game never gets a verdict of a promise
-  kept, and is never Coach of the Year. Any other season keeps the promise from 40 for fairness.
-- A broken promise is found exactly when there's such a game, and is put down to the shortest. A tie
-  goes to the earliest game, and then to the child who's listed first.
+- The promise is broken exactly when a child played less than 2:45 in a game. The child who's named
+  for it had the shortest game. A tie goes to the earliest game, and then to the child listed first.
+- After a broken promise, the verdict never says that it was kept, and is never Coach of the Year.
+  In any other season, it says so exactly when you have 40 or more of the 50 points for fairness.
 - The verdict calls a season a winning one exactly when it has more wins than losses. A winning
   season that kept the promise is Coach of the Year exactly when it has 90 points or more.
 - A returning child starts a year with exactly the skills that they ended the last one with.
 - A child who played less than 2:45 in a game is nowhere on the next year's team, and nor is one
-  who's due to move up. Every other child is back, in the same row. No two children in a career have
-  the same name.
+  who's due to move up. Every other child is back, in the same row. No two teammates share a name.
 - A child who leaves counts as moving up if they're due to, and otherwise as quitting.
 - Each later year starts with no games played, no ice time for the season, and nobody tired.
-- A career's best total is the higher of its own, once it's finished, and the best that it was
-  started with. Handing that on to the next career is only tested.
+- Finishing a career raises your best total if it beats it, and never lowers it. An unfinished
+  career leaves it alone. Deciding when a career is finished, and carrying the best into the next
+  one, are only tested.
 
 ### Where the proofs stop
 - They're about the game's own records. They say nothing of what's drawn, or of which key does what.
-- Those about fairness, the verdict and who leaves start from each game's report. Copying the times
-  and goals into it, adding up the points, and the words for each verdict are only tested.
-- A child is available if no mishap is on record for them. Keeping that record is only tested.
+- Those about points, the promise, the verdict and who leaves start from the season's list of
+  results. That the list has every game, with the right times and goals, is only tested. So are
+  adding up a season's or a career's points, and the words for each verdict.
+- Those about a new game or year cover making it from the last. That a career then goes on with that
+  game or year, when you press Enter, is only tested.
+- They trust the record of who's away with a mishap. Keeping that record is only tested.
 - Setting up a game's first whistle, changing lines and sitting a child are proved never to stop
   with an error. For the rest, such as moving the puck and drawing, that's only tested, and the
   proofs are about the steps that finish.
@@ -140,13 +145,14 @@ as it was. To start over from a damaged save, move it or remove it.
   summary and the career page. Others read back the rink, and the page of who leaves.
 - That quitting and resuming never changes a career. Tests compare resumed careers with ones played
   in a sitting, and one runs the program through three years, quitting at every whistle and page.
-- That "(sitting)" is shown for the child who sits, that changing your mind back returns the earlier
-  cards, and that a child who's left sitting doesn't change the next whistle's luck.
+- That "(sitting)" is shown for the child who sits, and that changing your mind back returns the
+  earlier cards.
 - That a career with nobody sat down plays as it did before children could sit. The figures from
   chosen seeds, and two saves from then, are the evidence.
 - Refusing a file, and keeping the last good save through a full or failing disk, a kill, a power
   cut and a second copy.
-- The newcomers' skills and initials, and which friendships last into the next year.
+- The newcomers' skills and initials, that their names are new to the career, and which friendships
+  last into the next year.
 - That each key does what it says, and that a shift ends the same way whether it's watched or
   skipped.
 - How fast children tire, recover and learn, and that an intermission is worth 40 seconds of rest.
