@@ -1,5 +1,6 @@
 // These tests run the real main on a simulated machine, each copy on a terminal of its own.
 import file_details
+import io
 import extra/tui
 import server/scenarios {
   HostProcess, becomes_true, main_host, read_file_bytes, set_disk_fault, start_command, wait,
@@ -183,7 +184,9 @@ test "while the disk is full the last good save survives, and then saving picks 
   })
 }
 
+const usual_folder = "/home/coach/.local/share/everybody-gets-a-shift"
 const usual_save = "/home/coach/.local/share/everybody-gets-a-shift/career"
+const synced_save = "/home/coach/Sync/career"
 
 test "with no options there's one save under the home folder, which the options leave alone"
     with scenarios {
@@ -201,6 +204,38 @@ test "with no options there's one save under the home folder, which the options 
 
     quit_unasked(first)
     expect screen(open("")) == whistle
+  })
+}
+
+fn link(target: Path, at: Path) {
+  main_host().run_function(() => file_details.make_symlink(target, at))
+}
+
+fn make_folders(folder: Path) { main_host().run_function(() => io.make_folders(folder)) }
+
+test "a link in the usual place resumes the save that it leads to, and saves there" with scenarios {
+  scenarios.run(main.main, autostart: false, settings: ["HOME=/home/coach"], () => {
+    write_file(synced_save, old_save)
+    make_folders(usual_folder)
+    target: Path = if each(true, false) { synced_save } else { "../../../Sync/career" }
+    link(target, usual_save)
+
+    game = open(each("", "--save {usual_save}"))
+    expect squeeze(screen(game)).contains("Gophers 1 - 4 Elks 2nd period 4:37")
+    expect not screen(game).contains("Not saved")
+    whistle = press(game, "2 ")
+    expect squeeze(whistle).contains("Gophers 2 - 4 Elks 2nd period 4:10")
+
+    for arguments in ["", "--save {usual_save}", "--save {synced_save}"] {
+      second = start_command(arguments, has_terminal: true)
+      expect second.wait_for_exit(2s) == 1
+      expect second.terminal_output().contains("another copy of the game is using it")
+    }
+
+    quit_unasked(game)
+    expect screen(open("--save {synced_save}")) == whistle
+    expect main_host().run_function(() => file_details.link_target(usual_save))
+      == target.display().bytes
   })
 }
 

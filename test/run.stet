@@ -3,9 +3,13 @@
 // Keep this to starting, a few keys, quitting and the real disk. Test whole screens with a
 // ui.Session.
 import exec
+import file_details
+import io
 import settings
 import tasks
 import extra/tui
+
+const usual_save = "home/.local/share/everybody-gets-a-shift/career"
 
 type Game { child: exec.Child, screen: tui.Pane }
 
@@ -81,4 +85,12 @@ fn main() {
   // Dropping a child kills it.
   _ = take first
   open("{program} --save career", "2nd period  4:10").expect_exit("q", 0)
+
+  // The program's limits on files have to let it follow a link out of its own folder.
+  io.remove(usual_save)
+  file_details.make_symlink("../../../../career", usual_save)
+  var linked = open("{program}", "2nd period  4:10")
+  linked.press("l", "(sitting)")
+  linked.expect_exit("q", 0)
+  open("{program} --save career", "(sitting)").expect_exit("q", 0)
 }
