@@ -239,6 +239,59 @@ test "a link in the usual place resumes the save that it leads to, and saves the
   })
 }
 
+// Runs the game, and expects one line that names the usual save and gives this reason.
+fn expect_usual_refused(arguments: Str, reason: Str) {
+  game = start_command(arguments, has_terminal: true)
+  expect game.wait_for_exit(2s) == 1
+  expect game.terminal_output().lines() == ["shift: {usual_save}: {reason}"]
+}
+
+type LinkEnd = intact | damaged | no_file | no_folder | circle
+
+test "wherever links lead, the career that's there is resumed or the game is refused"
+    with scenarios {
+  scenarios.run(main.main, autostart: false, settings: ["HOME=/home/coach"], () => {
+    (end, is_folder_linked) = (each(LinkEnd.all), each(false, true))
+    if end is not :no_folder { make_folders("/home/coach/Sync") }
+    if end is :intact { write_file(synced_save, old_save) }
+    if end is :damaged { write_file(synced_save, old_save[..40]) }
+    if end is :circle { link(usual_save, synced_save) }
+
+    (target, name): (Path, Path) = if is_folder_linked {
+      ("/home/coach/Sync", usual_folder)
+    } else {
+      (synced_save, usual_save)
+    }
+
+    make_folders(if is_folder_linked { "/home/coach/.local/share" } else { usual_folder })
+    if each(false, true) {
+      link(target, "/home/coach/hop")
+      link("/home/coach/hop", name)
+    } else {
+      link(target, name)
+    }
+
+    match end {
+      :intact => expect press(open(""), "2 ") == press(open("--seed 7"), "1 ".repeat(8) + "2 ")
+      // The link works, and the folder that it leads to has no career yet.
+      :no_file if is_folder_linked => {
+        expect not screen(open("")).contains("Not saved")
+          and read_file_bytes(synced_save) is not none
+      }
+      :damaged => expect_usual_refused("", "the save is damaged")
+      :circle => expect_usual_refused("", "the path or the operation is invalid")
+      :no_file | :no_folder => {
+        expect_usual_refused("", "a link to it leads nowhere")
+        if not is_folder_linked {
+          expect_usual_refused("--save {usual_save}", "a link to it leads nowhere")
+        }
+
+        expect read_file_bytes(synced_save) is none
+      }
+    }
+  })
+}
+
 test "with no home folder, it plays and says that it isn't saved" with scenarios {
   scenarios.run(main.main, autostart: false, settings: ["HOME="], () => {
     game = open("")
