@@ -100,6 +100,8 @@ Each of these holds in every year of a career.
 - A save that something else has changed during play isn't overwritten, and counts as a failure to
   save. One that has been removed is written again.
 - The folder for the usual save is made if it's missing. One that `--save` names isn't.
+- The usual save is refused if the game's folder is a link that leads nowhere. Any other such link
+  on the way to a save counts as a missing folder, since the game may not look there.
 - A save that's read-only is resumed, and the game plays on without saving. It also plays, and says
   so, with no home folder or with a `--save` folder that can't be entered.
 - `n` puts the new career's seed in the save, so the old `--seed` no longer matches it.

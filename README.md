@@ -77,9 +77,16 @@ ends.
 If saving fails, play goes on, the bottom row says "Not saved", and the last good save survives. `q`
 asks first only when an unfinished career has picks that aren't saved.
 
-A file is refused if it isn't an intact save, if another copy of the game is using it, or if its
-seed isn't the one that `--seed` gives. The game then prints why, exits with 1, and leaves the file
-as it was. To start over from a damaged save, move it or remove it.
+A file is refused if it isn't an intact save, if it's a link that leads nowhere, if another copy of
+the game is using it, or if its seed isn't the one that `--seed` gives. The game then prints why,
+exits with 1, and leaves the file as it was. To start over from a damaged save, move it or remove
+it.
+
+To keep your save in a synced folder, quit the game, move the save there, and leave a link in its
+place. The game saves through the link. Its whole folder can be a link too.
+
+    mv ~/.local/share/everybody-gets-a-shift/career ~/Sync/career
+    ln -s ~/Sync/career ~/.local/share/everybody-gets-a-shift/career
 
 ## What's proved
 - The skaters' recorded seconds total five times the seconds played, today and over the season.

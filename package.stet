@@ -3,4 +3,6 @@ stet 55 sha384:26ddffcae810c9e652173bd82c143449b901fbec22662ef3d37be99e9c436ea6b
 // All that this program may access. If its code needs more, stet check says what to add.
 limits src/main.stet
   may run nothing
-  may edit $--save, $HOME/.local/share/everybody-gets-a-shift
+  // The usual save may be a link, which can't lead out of a folder that the program may edit.
+  may edit $--save, $HOME/.local/share/everybody-gets-a-shift/career
+  may read $HOME/.local/share/everybody-gets-a-shift

@@ -2,6 +2,7 @@
 //
 // The lock is on the save itself, so it holds under any name for the file, and needs no access to
 // anything beside it. Each save replaces the file, so its writer then has to lock the new one.
+import file_details
 import io
 import settings
 import system { FsError }
@@ -15,7 +16,12 @@ const time_to_relock = 250ms
 // The longest that the screen may freeze while another copy has its turn.
 const time_to_wait = 1s
 
-pub type Refusal = in_use | other_seed(Int) | unreadable(save.Unreadable) | cannot_read(FsError)
+pub type Refusal =
+  | in_use
+  | other_seed(Int)
+  | unreadable(save.Unreadable)
+  | broken_link
+  | cannot_read(FsError)
 
 pub Refusal is Shown {
   fn text(self) -> Text {
@@ -23,6 +29,7 @@ pub Refusal is Shown {
       :in_use => "another copy of the game is using it"
       :other_seed(seed) => "its career has seed {seed}, which doesn't match --seed"
       :unreadable(why) => why.reason
+      :broken_link => "a link to it leads nowhere"
       :cannot_read(reason) => "{reason}"
     }
   }
@@ -66,7 +73,16 @@ fn refusal(reason: FsError) -> Refusal {
 fn SaveFile.lock_and_read(edit self) -> List<u8>? {
   // A folder that can't be entered is one that can't be written. If there's a save in it after all,
   // `write` won't replace it.
-  stat = try (io.stat(@path) catch io.Error { reason: :denied, .. } { none })
+  found = io.stat(@path) catch io.Error { reason: :denied, .. } { return none }
+  stat = found else {
+    // The career may be on a disk that isn't there just now.
+    if is_broken_link(@path) or @own_folder is some(folder) and is_broken_link(folder) {
+      fail Refusal.broken_link
+    }
+
+    return none
+  }
+
   if stat.kind is not :file { fail io.error(@path, :not_file) }
 
   // A save that's read-only can still be played on from, though it can't be kept from other copies.
@@ -84,6 +100,10 @@ fn SaveFile.lock_and_read(edit self) -> List<u8>? {
   contents = file.read_all(save.max_bytes)
   if is_writable { @locked = file }
   contents
+}
+
+fn is_broken_link(path: Path) -> Bool {
+  file_details.metadata(path, follow: false)?.kind is some(:link) and io.stat(path) is none
 }
 
 // If this fails, the last good save survives. It fails with :busy if another copy has the file, and
