@@ -6,8 +6,11 @@ import server/scenarios {
   HostProcess, becomes_true, main_host, read_file_bytes, set_disk_fault, start_command, wait,
   write_file,
 }
+import ./career { Career }
+import ./coaches { Coach }
 import ./main
 import ./roster
+import ./save
 import ./screens { squeeze }
 
 // A terminal emulator, and how much of a copy's output it has been given.
@@ -353,5 +356,64 @@ test "the best total outlasts a worse career, and a restart" with scenarios {
     quit_unasked(coach_career(second, 2, false))
     third = open("--save career")
     expect figure(third, "Your career:") < best and figure(third, "Best finished career") == best
+  })
+}
+
+test "q saves what a full disk wouldn't take, and then doesn't ask" with scenarios {
+  scenarios.run(main.main, autostart: false, files: [("career", old_save)], () => {
+    game = open("--save career")
+    set_disk_fault(:full)
+    expect press(game, "2 ").contains("Not saved")
+    set_disk_fault(:ok)
+    quit_unasked(game)
+    expect squeeze(screen(open("--save career"))).contains("Gophers 2 - 4 Elks 2nd period 4:10")
+  })
+}
+
+// Seed 2's career page after picking 1 throughout, with the disk full since year 3's first whistle.
+fn finish_on_full_disk() -> HostProcess {
+  var career = Career.new(2)
+  Coach.dutiful.play_up_to(3, edit career)
+  write_file("career", save.encode(career))
+  game = open("--seed 2 --save career")
+  set_disk_fault(:full)
+  page = screen(coach_career(game, 1, false))
+  expect page.contains("Your career: 200 of 300") and page.contains("Not saved")
+  game
+}
+
+test "q saves a finished career once there's room for it" with scenarios {
+  set_time_limit(120s)
+  scenarios.run(main.main, autostart: false, () => {
+    first = finish_on_full_disk()
+    set_disk_fault(:ok)
+    quit_unasked(first)
+    second = open("--save career")
+    expect figure(second, "Your career:") == 200 and figure(second, "Best finished career") == 200
+  })
+}
+
+test "q asks about a finished career that can't be saved, even after n has replaced it"
+    with scenarios {
+  set_time_limit(120s)
+  scenarios.run(main.main, autostart: false, () => {
+    game = finish_on_full_disk()
+    page = screen(game)
+    expect press(game, "q").contains("Leave the rink?")
+    expect press(game, "n") == page
+    expect press(game, "n").contains("Year 1, Game 1 of 5")
+    quit_when_asked(game)
+    expect squeeze(screen(open("--save career")))
+      .contains("Year 3, Game 1 of 5 Gophers 0 - 0 Elks 1st period 5:00")
+  })
+}
+
+test "q doesn't overwrite a save that something else has changed" with scenarios {
+  scenarios.run(main.main, autostart: false, () => {
+    game = after_eight_shifts()
+    write_file("career", "eggs\n")
+    expect press(game, "2 ").contains("Not saved: file changed")
+    quit_when_asked(game)
+    expect read_file_bytes("career") == "eggs\n".bytes
   })
 }
