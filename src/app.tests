@@ -1,0 +1,78 @@
+// Holds what the coach is told about saving against what's really on the disk.
+import system { FakeDisk }
+import extra/term_ui as ui
+import ./coaches { Coach }
+import ./roster { Year }
+import ./save
+import ./save_file { SaveFile }
+import ./saving { Lender, Shelf }
+import ./view
+
+with Fs, Disk, FileInfo, FileControl = FakeDisk.new()
+
+// The view and the saving as main joins them, with no terminal, so that a test can skip ahead.
+type Coaching { app: App, session: ui.Session = ui.Session.new((80, 24)) }
+
+fn Coaching.press(edit self, keys: Str) -> Text {
+  @session.send_keys(keys)
+  frame = @session.render((edit provider) => with ui.View = edit provider {
+    view.show(edit @app)
+    saving.save_if_due(edit @app)
+  })
+
+  frame.text()
+}
+
+fn Coaching.is_on_disk(self) -> Bool { Fs.files.get("career") == save.encode(@app.career) }
+
+type Step = pick | sit | enter | help | finish_year | new_career | fill_disk | empty_disk | quit
+
+// Returns whether a group was picked.
+fn Coaching.take_step(edit self, step: Step) -> Bool {
+  page = @press("")
+  is_whistle = page.contains("send a group out")
+  match step {
+    :pick => _ = @press("1 ")
+    :sit => _ = @press("p")
+    :enter => _ = @press("\r")
+    :help => _ = @press("?")
+    :finish_year => if is_whistle {
+      _ = @press("1 ")
+      Coach.dutiful.play_year(edit @app.career)
+      _ = @press("\r")
+    }
+    :new_career => if page.contains("n new career") {
+      if @press("n").contains("Start a new career?") { _ = @press("y") }
+    }
+    :fill_disk => Fs.free_bytes = 0
+    :empty_disk => Fs.free_bytes = 1 << 20
+    :quit => if @press("q").contains("Leave the rink?") { _ = @press("n") }
+  }
+
+  is_whistle and step is :pick | :finish_year
+}
+
+test "whenever the disk fills, q saves if it can, and asks exactly when a pick would be lost" (
+  steps: List<Step>,
+  year: Year,
+  has_home: Bool,
+) {
+  set_time_limit(120s)
+  var file = SaveFile.new("career")
+  var app = if has_home { saving.start(edit file, 2) } else { App.new(2) }
+  Coach.dutiful.play_up_to(year, edit app.career)
+  if has_home { file.write(app.career) } else { app.record_save(:missing) }
+
+  var coaching = Coaching { app }, is_pick_at_risk = false
+  with Lender = Shelf { file: if has_home { file } else { none } } {
+    _ = coaching.press("\r")
+    for step in steps + [:quit] {
+      has_picked = coaching.take_step(step)
+      is_pick_at_risk = (is_pick_at_risk or has_picked) and not coaching.is_on_disk()
+      if step is not :quit { continue }
+      expect coaching.session.has_quit() == not is_pick_at_risk
+      if has_home and Fs.free_bytes > 0 { expect coaching.is_on_disk() }
+      if coaching.session.has_quit() { break }
+    }
+  }
+}
