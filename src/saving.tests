@@ -321,6 +321,28 @@ fn coach_career(first: HostProcess, card: Int, is_interrupted: Bool) -> HostProc
   }
 }
 
+// Picks 1 at every whistle as far as the page that has `words`, and expects the warning throughout.
+fn coach_without_folder(game: HostProcess, words: Str) {
+  var display = Display {}
+  loop {
+    page = display.catch_up(game)
+    expect page.lines()[23].contains("Not saved: no folder")
+    if page.contains(words) { return }
+    type_keys(game, if page.contains("send a group out") { "1 " } else { "\r" })
+  }
+}
+
+test "with no home folder, it still says that nothing is saved after n" with scenarios {
+  set_time_limit(120s)
+  settings: List<Str> = each([], ["HOME="])
+  scenarios.run(main.main, autostart: false, settings: settings, () => {
+    game = open("")
+    coach_without_folder(game, "The season is over")
+    expect press(game, "ny").contains("Year 1, Game 1 of 5")
+    coach_without_folder(game, "Your career is over")
+  })
+}
+
 // The number that follows `words` on the screen.
 fn figure(game: HostProcess, words: Str) -> Int {
   screen(game).cut_text(words).1?.words().first()?.to_int() else panic("there's no {words}")
