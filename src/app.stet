@@ -10,21 +10,25 @@ pub type HelpPage = rules | careers
 // What the coach is being asked to confirm.
 pub type Question = quit | new_career
 
-pub data App {
-  career: Career,
+pub type App {
+  pub career: Career,
   // The help covers the screen, and stops the clock. The program starts with it open.
-  is_help_open: Bool = true,
-  help_page: HelpPage = :rules,
-  question: Question? = none,
-  has_unsaved_picks: Bool = false,
+  pub is_help_open: Bool = true,
+  pub help_page: HelpPage = :rules,
+  pub question: Question? = none,
+  pub readonly has_unsaved_picks: Bool = false,
   // Whether the career has moved on since the last attempt to save it, and why that one failed.
-  is_save_due: Bool = false,
-  save_failure: FsError? = none,
+  pub readonly is_save_due: Bool = false,
+  pub readonly save_failure: FsError? = none,
   // The children who are shown on the rink. They stay for a moment after the whistle.
-  on_rink: Line? = none,
+  pub on_rink: Line? = none,
 }
+  // Only an attempt to save can take the warning away.
+  claim every method except [record_save] { @save_failure == old @save_failure }
 
 pub fn App.new(seed: Int) -> App { App { career: Career.new(seed) } }
+
+pub fn App.resume(take career: Career) -> App { App { career } }
 
 pub fn App.pick(edit self, choice: Choice) {
   // The five who are shown on the rink are the five who were picked, and who'll get the time.

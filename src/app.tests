@@ -1,4 +1,5 @@
 // Holds what the coach is told about saving against what's really on the disk.
+import random
 import system { FakeDisk }
 import extra/term_ui as ui
 import ./coaches { Coach }
@@ -6,6 +7,7 @@ import ./roster { Year }
 import ./save
 import ./save_file { SaveFile }
 import ./saving { Lender, Shelf }
+import ./screens
 import ./view
 
 with Fs, Disk, FileInfo, FileControl = FakeDisk.new()
@@ -52,27 +54,51 @@ fn Coaching.take_step(edit self, step: Step) -> Bool {
   is_whistle and step is :pick | :finish_year
 }
 
-test "whenever the disk fills, q saves if it can, and asks exactly when a pick would be lost" (
-  steps: List<Step>,
-  year: Year,
-  has_home: Bool,
-) {
-  set_time_limit(120s)
-  var file = SaveFile.new("career")
-  var app = if has_home { saving.start(edit file, 2) } else { App.new(2) }
+// Starts a career at this year's first whistle, and takes random steps. After each, `check` is
+// given the step, and whether a pick has been made since the career was last on the disk.
+fn follow(seed: Int, year: Year, has_home: Bool, check: fn(Coaching, Step, Bool)) {
+  var file = SaveFile.new("career"), rng = random.new(seed)
+  var app = if has_home { saving.start(edit file, seed) } else { App.new(seed) }
   Coach.dutiful.play_up_to(year, edit app.career)
   if has_home { file.write(app.career) } else { app.record_save(:missing) }
 
   var coaching = Coaching { app }, is_pick_at_risk = false
   with Lender = Shelf { file: if has_home { file } else { none } } {
     _ = coaching.press("\r")
-    for step in steps + [:quit] {
+    for _ in 0..40 {
+      step = Step.all[rng.below(Step.all.size)]
       has_picked = coaching.take_step(step)
       is_pick_at_risk = (is_pick_at_risk or has_picked) and not coaching.is_on_disk()
-      if step is not :quit { continue }
-      expect coaching.session.has_quit() == not is_pick_at_risk
-      if has_home and Fs.free_bytes > 0 { expect coaching.is_on_disk() }
-      if coaching.session.has_quit() { break }
+      check(coaching, step, is_pick_at_risk)
+
+      // It goes on from where it quit, so that later pages are reached too.
+      if coaching.session.has_quit() {
+        coaching.session = ui.Session.new((80, 24))
+        coaching.app.question = none
+      }
     }
   }
+}
+
+test "whenever the disk fills, q saves if it can, and asks exactly when a pick would be lost" (
+  seed: Int,
+  year: Year,
+) {
+  set_time_limit(120s)
+  has_home = each(true, false)
+  follow(seed, year, has_home, (coaching, step, is_pick_at_risk) => if step is :quit {
+    expect coaching.session.has_quit() == not is_pick_at_risk
+    if has_home and Fs.free_bytes > 0 { expect coaching.is_on_disk() }
+  })
+}
+
+test "the bottom row says \"Not saved\" exactly while the career isn't on the disk" (
+  seed: Int,
+  year: Year,
+) {
+  set_time_limit(120s)
+  follow(seed, year, each(true, false), (coaching, _, _) => {
+    bottom_row = screens.draw(coaching.app).rows[23].text()
+    expect bottom_row.contains("Not saved") == not coaching.is_on_disk()
+  })
 }

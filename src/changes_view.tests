@@ -20,7 +20,7 @@ fn play_year(edit app: App, cards: [Int; 5]) {
 }
 
 fn after_year_1(seed: Int, cards: [Int; 5]) -> App {
-  var app = App { ..App.new(seed), is_help_open: false }
+  var app = screens.at_bench(seed)
   play_year(edit app, cards)
   app
 }
@@ -107,7 +107,7 @@ test "the page lists exactly those who are gone next year, and who comes in thei
   coach: Coach,
   is_second: Bool,
 ) {
-  var app = App { ..App.new(seed), is_help_open: false }
+  var app = screens.at_bench(seed)
   coach.play_up_to(if is_second { 2 } else { 1 }, edit app.career)
   coach.play_year(edit app.career)
   for _ in 0..2 { app.go_on() }

@@ -4,7 +4,7 @@ import ./save_file { Refusal, SaveFile }
 
 // Resumes the career in the file, or starts one there.
 pub fn start(edit file: SaveFile, seed: Int?) -> App {
-  if file.resume(seed) is some(career) { return App { career } }
+  if file.resume(seed) is some(career) { return App.resume(career) }
   var app = App.new(seed else random_seed())
   save(edit file, edit app)
 

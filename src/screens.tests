@@ -5,6 +5,13 @@ import ./app { App }
 import ./look
 import ./view
 
+// A new career, with the help closed.
+pub fn at_bench(seed: Int) -> App {
+  var app = App.new(seed)
+  app.is_help_open = false
+  app
+}
+
 data Cell { char: Char, style: Style }
 
 pub type Row { cells: List<Cell> }

@@ -2,9 +2,7 @@
 import random
 import ./coaches { Coach }
 import ./roster { Year }
-import ./screens { squeeze }
-
-fn at_bench(seed: Int) -> App { App { ..App.new(seed), is_help_open: false } }
+import ./screens { at_bench, squeeze }
 
 fn screen(edit session: ui.Session, edit app: App) -> Text {
   session.render((edit provider) => with ui.View = edit provider { show(edit app) }).text()
