@@ -28,6 +28,8 @@
     then still resumes.
 14. At one whistle, sitting the same child always gives the same cards. Changing my mind back before
     I pick leaves the game as if I'd pressed nothing.
+15. Unless I gave `--seed` alone, the bottom row says "Not saved" for as long as my career isn't
+    saved.
 
 Each of these holds in every year of a career.
 

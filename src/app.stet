@@ -68,6 +68,7 @@ pub fn App.start_new_career(edit self) {
     career: Career.new(random_seed(), @career.best()),
     is_help_open: false,
     is_save_due: true,
+    save_failure: @save_failure,
   }
 }
 
