@@ -29,7 +29,7 @@
 14. At one whistle, sitting the same child always gives the same cards. Changing my mind back before
     I pick leaves the game as if I'd pressed nothing.
 15. Unless I gave `--seed` alone, the bottom row says "Not saved" for as long as my career isn't
-    saved.
+    saved, and `q` never loses a pick without asking.
 
 Each of these holds in every year of a career.
 
@@ -89,8 +89,8 @@ Each of these holds in every year of a career.
   earliest.
 - Season ice time, who's owed a turn, the points and the promise start afresh each year.
 - Nobody leaves after year 3, so the career page counts only those who quit after years 1 and 2.
-- A career is finished at year 3's summary. So `q` still asks in the last lobby, if there are picks
-  that aren't saved.
+- A career is finished at year 3's summary. So with `--seed` alone, `q` still asks in the last
+  lobby.
 - Only a finished career counts toward the best total. With `--seed` alone, that lasts until you
   quit.
 
@@ -98,7 +98,7 @@ Each of these holds in every year of a career.
 - A new save is written at once, and again at each pick, each change of who sits, each Enter and
   each new career.
 - Sitting a child down isn't a pick, so by itself it doesn't make `q` ask.
-- After a save fails, the bottom row says so until one succeeds. Each later move tries again.
+- After a save fails, each later move tries again. The `y` that answers `q` doesn't.
 - A save that something else has changed during play isn't overwritten, and counts as a failure to
   save. One that has been removed is written again.
 - The folder for the usual save is made if it's missing. One that `--save` names isn't.

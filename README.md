@@ -74,8 +74,10 @@ game opens on the help, and then returns to where you left off, with the same ch
 is final: if you quit during a shift, or the program is killed, you come back to where that shift
 ends.
 
-If saving fails, play goes on, the bottom row says "Not saved", and the last good save survives. `q`
-asks first only when an unfinished career has picks that aren't saved.
+If saving fails, or there's no home folder, play goes on, and the last good save survives. The
+bottom row says "Not saved" until a save succeeds. `q` then tries the save again. If that fails too,
+it asks first whenever you've picked since the last good save, even if that career is finished or
+`n` has replaced it. With `--seed` alone, `q` asks only when an unfinished career has picks.
 
 A file is refused if it isn't an intact save, if it's a link that leads nowhere, if another copy of
 the game is using it, or if its seed isn't the one that `--seed` gives. The game then prints why,

@@ -25,6 +25,10 @@ pub type App {
 }
   // Only an attempt to save can take the warning away.
   claim every method except [record_save] { @save_failure == old @save_failure }
+  // Nor does anything else forget a pick that couldn't be saved.
+  claim every method except [record_save] {
+    if old @has_unsaved_picks and @save_failure is not none { @has_unsaved_picks }
+  }
 
 pub fn App.new(seed: Int) -> App { App { career: Career.new(seed) } }
 
@@ -67,6 +71,8 @@ pub fn App.start_new_career(edit self) {
   self = App {
     career: Career.new(random_seed(), @career.best()),
     is_help_open: false,
+    // With --seed alone, the last career was never going to be kept.
+    has_unsaved_picks: @has_unsaved_picks and @save_failure is not none,
     is_save_due: true,
     save_failure: @save_failure,
   }
@@ -78,6 +84,15 @@ pub fn App.record_save(edit self, failure: FsError?) {
   if failure is none { @has_unsaved_picks = false }
 }
 
-pub fn App.would_lose_picks(self) -> Bool { @has_unsaved_picks and not @career.is_finished() }
+// A save that failed is tried again first. The question only stands if picks would still be lost.
+pub fn App.ask_to_quit(edit self) {
+  @question = :quit
+  if @save_failure is not none { @is_save_due = true }
+}
+
+// With --seed alone no save fails, and a finished career has nothing left to lose.
+pub fn App.would_lose_picks(self) -> Bool {
+  @has_unsaved_picks and (@save_failure is not none or not @career.is_finished())
+}
 
 pub fn random_seed() -> Int { Random.below(1_000_000_000) }

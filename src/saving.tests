@@ -340,6 +340,7 @@ test "with no home folder, it still says that nothing is saved after n" with sce
     coach_without_folder(game, "The season is over")
     expect press(game, "ny").contains("Year 1, Game 1 of 5")
     coach_without_folder(game, "Your career is over")
+    quit_when_asked(game)
   })
 }
 
@@ -355,6 +356,7 @@ test "quitting at every whistle and on every page gives the same career as one s
     sitting = coach_career(open("--seed 2"), 1, false)
     resumed = coach_career(open("--seed 2 --save career"), 1, true)
     expect screen(resumed) == screen(sitting)
+    quit_unasked(sitting)
   })
 }
 
@@ -381,6 +383,17 @@ test "the best total outlasts a worse career, and a restart" with scenarios {
   })
 }
 
+test "q saves a sitting that a full disk wouldn't take, though it isn't a pick" with scenarios {
+  scenarios.run(main.main, autostart: false, files: [("career", old_save)], () => {
+    game = open("--save career")
+    set_disk_fault(:full)
+    expect press(game, "l").contains("Not saved")
+    set_disk_fault(:ok)
+    quit_unasked(game)
+    expect screen(open("--save career")).contains("(sitting)")
+  })
+}
+
 test "q saves what a full disk wouldn't take, and then doesn't ask" with scenarios {
   scenarios.run(main.main, autostart: false, files: [("career", old_save)], () => {
     game = open("--save career")
@@ -388,6 +401,7 @@ test "q saves what a full disk wouldn't take, and then doesn't ask" with scenari
     expect press(game, "2 ").contains("Not saved")
     set_disk_fault(:ok)
     quit_unasked(game)
+    expect not game.terminal_output().contains("Leave")
     expect squeeze(screen(open("--save career"))).contains("Gophers 2 - 4 Elks 2nd period 4:10")
   })
 }

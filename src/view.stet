@@ -34,12 +34,11 @@ pub fn show(edit app: App) {
     }
   })
 
-  if ui.is_pressed(:char('q')) {
-    if app.would_lose_picks() { app.question = :quit } else { ui.quit() }
-  }
+  if ui.is_pressed(:char('q')) { app.ask_to_quit() }
 
   match app.question {
-    some(:quit) => confirm_quit(edit app)
+    // Any save that's due follows this pass, so if it works, the question is never painted.
+    some(:quit) => if app.would_lose_picks() { confirm_quit(edit app) } else { ui.quit() }
     some(:new_career) => confirm_new_career(edit app)
     none => {}
   }
