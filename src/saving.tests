@@ -119,6 +119,35 @@ test "a child who was sitting still is after quitting, and one who was brought b
   })
 }
 
+test "a sitting child who's away still sits after a change of mind, wherever it's quit"
+    with scenarios {
+  scenarios.run(main.main, autostart: false, () => {
+    keys = "2 ".repeat(10) + "m" + "2 ".repeat(5)
+    (before_quitting, after_resuming) = each(("t", "t"), ("to", "o"), ("tt", ""))
+    first = open("--seed 7 --save career")
+    whistle = press(first, keys)
+    type_keys(first, before_quitting)
+    quit_unasked(first)
+
+    second = open("--save career")
+    expect press(second, after_resuming) == whistle
+    expect press(second, "2 2 ") == press(open("--seed 7"), keys + "2 2 ")
+  })
+}
+
+// The last release in which a change of mind ended such a sitting wrote this, two shifts after one.
+const save_after_change_of_mind: [u8] = embed "golden/change_of_mind.save"
+
+test "an old save in which a change of mind ended a sitting resumes as it was played"
+    with scenarios {
+  scenarios.run(main.main, autostart: false, files: [("career", save_after_change_of_mind)], () => {
+    whistle = screen(open("--save career"))
+    expect squeeze(whistle).contains("Gophers 1 - 7 Elks 2nd period 1:05")
+    expect not whistle.contains("(sitting)")
+    expect whistle.lines()[16..21].any(row => row.split_text("││").get(1)?.contains("Maya") == true)
+  })
+}
+
 test "a save with another seed, one that's in use, half of one and a shopping list are refused"
     with scenarios {
   scenarios.run(main.main, autostart: false, () => {

@@ -604,3 +604,32 @@ test "whatever keys are pressed, a child who's shown as sitting is on no card an
     }
   }
 }
+
+// Maya was sat down five shifts ago, and has now lost a mitt.
+fn with_maya_away() -> App {
+  var app = at_bench(7), session = ui.Session.new((80, 24))
+  text = press(edit session, edit app, "2 ".repeat(10) + "m" + "2 ".repeat(5))
+  expect squeeze(text).contains("Gophers 1 - 6 Elks 2nd period 1:36")
+  expect bench_row(text, 0).ends_with("(lost mitt)")
+  app
+}
+
+test "a sitting child who's away still sits after others are sat down and brought back" {
+  var app = with_maya_away(), session = ui.Session.new((80, 24))
+  before = screen(edit session, edit app)
+  expect press(edit session, edit app, each("tt", "ttm", "too", "m", "tttt", "tmt")) == before
+
+  later = press(edit session, edit app, "2 2 ")
+  expect squeeze(later).contains("Gophers 1 - 7 Elks 2nd period 1:05")
+  expect sitters(later) == ["Maya"] and not cards(later).contains("Maya")
+}
+
+test "picking while another child sits ends the sitting of one who's away" {
+  var app = with_maya_away(), session = ui.Session.new((80, 24))
+  (keys, sitting): (Str, List<Text>) = each(("t2 2 ", ["Tess"]), ("t2 t2 ", []))
+  later = press(edit session, edit app, keys)
+  expect sitters(later) == sitting
+  :choosing(three) = app.career.season.game.phase else panic("it's a whistle")
+  expect three[1].line.has(0)
+  if keys == "t2 2 " { expect three[0].line.has(0) }
+}
