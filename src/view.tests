@@ -633,3 +633,39 @@ test "picking while another child sits ends the sitting of one who's away" {
   expect three[1].line.has(0)
   if keys == "t2 2 " { expect three[0].line.has(0) }
 }
+
+// Presses a few initials on a copy. If the screen is then the same, so must the game be.
+fn expect_no_unseen_change(app: App, edit rng: random.Rng) {
+  var untouched = copy app, dithered = copy app, session = ui.Session.new((80, 24))
+  before = screen(edit session, edit untouched)
+  initials = app.career.season.game.team.children.map(child => Text(child.name.first_bytes(1)))
+  tried = List.filled_by(1 + rng.below(3), _ => initials[rng.below(initials.size)])
+  if press(edit session, edit dithered, tried.join("") + tried[tried.size - 1]) != before { return }
+
+  // No mishap lasts longer than this.
+  for _ in 0..3 {
+    expect press(edit session, edit dithered, "1 ") == press(edit session, edit untouched, "1 ")
+  }
+}
+
+test "initials that leave the screen as it was leave the game as it was, whoever sits or is away" (
+  seed: Int,
+) {
+  set_time_limit(120s)
+  var app = at_bench(seed), rng = random.new(seed)
+  while app.career.season.game.phase is :choosing(_) {
+    // A sitting child's mishap is rare, so this looks for each child who'd have one.
+    choice = rng.below(3)
+    lucky = rng.below(roster.team_size)
+    for id in roster.ids() {
+      var next = copy app
+      next.toggle_sitting(id)
+      expect next.career.replay(:pick(choice))
+      if id == lucky or next.career.season.game.absences.mishap_of(id) is not none {
+        expect_no_unseen_change(next, edit rng)
+      }
+    }
+
+    expect app.career.replay(:pick(choice))
+  }
+}
