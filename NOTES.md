@@ -22,7 +22,7 @@
 10. A child who played under 2:45 in a game never plays the next year, and nobody else leaves except
     by moving up.
 11. Quitting and resuming never changes a career: the same seed, picks and sitting give the same
-    games.
+    games. A save that an earlier release could resume still resumes to the same game.
 12. A child who's shown as sitting is on no card, and gets no ice time.
 13. A career in which nobody is sat down plays as it did before children could sit, and a save from
     then still resumes.
@@ -76,7 +76,8 @@ Each of these holds in every year of a career.
 - Who sits is settled at each whistle, and lasts for the shift that follows.
 - The initial of a child who can't sit still takes the place of whoever was sitting, and the same
   initial again takes the request back.
-- Sitting another child also ends the sitting of one who's away with a mishap.
+- Bringing a child back leaves nobody sitting, unless the child who was sitting as this whistle blew
+  is away with a mishap. A pick while another's row says "(can't sit)" ends that one's sitting too.
 
 ### From year to year
 - A newcomer takes the row of the child who left. Attack/defence is 50/20 in place of Maya or Kiran,

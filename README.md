@@ -48,7 +48,8 @@ promise count the minutes that they lose.
 
 Sitting takes no time and brings no new luck. At one whistle, the same child always gives the same
 cards, and changing your mind back leaves the game as it was. The initial of a child who's away with
-a mishap does nothing.
+a mishap does nothing. If that's the child you had sat down, and you sit another and bring them back
+before you pick, the first is sitting as before.
 
 The child with the least ice time is always on a card. So while every other available child has
 played more, today or this season, the row says "(can't sit)" and you get the usual cards. The child

@@ -50,8 +50,16 @@ pub fn App.pick(edit self, choice: Choice) {
 
 // Sits this child down, or brings them back. It does nothing if they're away with a mishap.
 pub fn App.toggle_sitting(edit self, id: ChildId) {
-  if @career.season.game.absences.mishap_of(id) is not none { return }
-  @career.sit(if @career.season.game.asked_to_sit == id { none } else { id })
+  // However many are tried, bringing the last one back returns to the sitter who's away, if any.
+  spec was = (old @career).season.game
+  claim @career.season.game.away_sitter == was.away_sitter
+  claim if was.asked_to_sit == id and was.absences.mishap_of(id) is none {
+    @career.season.game.asked_to_sit == was.away_sitter
+  }
+
+  game = @career.season.game
+  if game.absences.mishap_of(id) is not none { return }
+  @career.sit(if game.asked_to_sit == id { game.away_sitter } else { id })
   @is_save_due = true
 }
 

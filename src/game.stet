@@ -42,6 +42,9 @@ pub type Game {
   // couldn't do without them at the latest whistle.
   pub readonly asked_to_sit: ChildId? = none,
   pub readonly sitting: ChildId? = none,
+  // Who was asked to sit as the latest whistle blew, if they're away with a mishap. Their initial
+  // does nothing, so they sit again when a child who took their place is brought back.
+  pub readonly away_sitter: ChildId? = none,
   // The opponents who are on the ice, or coming out.
   pub readonly unit: Unit,
   pub readonly puck: Puck,
@@ -84,6 +87,7 @@ pub fn Game.new(
   claim never panics  // So there are always three groups for the opening faceoff.
   claim result.phase is :choosing(_) and result.goals_for == 0 and result.goals_against == 0
   claim result.friendships == old friendships and result.asked_to_sit is none
+  claim result.away_sitter is none
   claim every id in 0..team_size {
     result.team.children[id].skills() == (old team).children[id].skills()
   }
@@ -164,6 +168,13 @@ pub fn Game.play_second(edit self) {
   // A sitting child only rests, and is still asked to sit at the next whistle.
   claim if old @sitting is some(id) { has_rested(old @team.children[id], @team.children[id]) }
   claim @asked_to_sit == old @asked_to_sit
+  claim if @phase is :choosing(_) {
+    if @asked_to_sit is some(id) and @absences.mishap_of(id) is not none {
+      @away_sitter == id
+    } else {
+      @away_sitter is none
+    }
+  }
 
   // They stay on until there's a whistle.
   claim if @phase is :playing(_) { @phase == old @phase }
@@ -271,6 +282,8 @@ fn Game.change_lines(edit self) {
     @events.push(:mishap(absence.id, absence.mishap))
   }
 
+  is_sitter_away = @asked_to_sit is some(id) and @absences.mishap_of(id) is not none
+  @away_sitter = if is_sitter_away { @asked_to_sit } else { none }
   @unit = rivals.next_unit(@unit, edit @rng)
   @offers_rng = @rng
   @rng = @make_offers(@asked_to_sit)
