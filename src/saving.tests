@@ -278,6 +278,30 @@ fn expect_usual_refused(arguments: Str, reason: Str) {
   expect game.terminal_output().lines() == ["shift: {usual_save}: {reason}"]
 }
 
+fn chmod(path: Path, mode: Int) {
+  main_host().run_function(() => file_details.chmod(path, mode))
+}
+
+test "a save in a folder that can't be entered is refused, and resumes once it can be"
+    with scenarios {
+  scenarios.run(main.main, autostart: false, settings: ["HOME=/home/coach"], () => {
+    write_file(usual_save, old_save)
+    arguments = each("", "--save {usual_save}")
+    chmod(usual_folder, each(0o644, 0))
+    expect_usual_refused(arguments, "access is denied")
+
+    chmod(usual_folder, each(0o755, 0o555))
+    expect squeeze(screen(open(arguments))).contains("Gophers 1 - 4 Elks 2nd period 4:37")
+  })
+}
+
+test "with --save in a folder that doesn't exist, it plays and says so" with scenarios {
+  scenarios.run(main.main, autostart: false, () => {
+    whistle = screen(open("--save nowhere/career"))
+    expect whistle.contains("Owed a turn") and whistle.contains("Not saved: no folder")
+  })
+}
+
 type LinkEnd = intact | damaged | no_file | no_folder | circle
 
 test "wherever links lead, the career that's there is resumed or the game is refused"
