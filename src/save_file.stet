@@ -55,6 +55,9 @@ pub fn SaveFile.under_home() -> SaveFile? {
 
 // Takes the file for this copy, and returns its career, or none if there's no file yet.
 pub fn SaveFile.resume(edit self, seed: Int?) -> Career? {
+  // Only the disk's own word counts as there being no file. A failure to look never does.
+  claim if succeeds and result is none { io.stat(old @path) returned none }
+
   contents = try (@lock_and_read() catch io.Error(e) { fail refusal(e.reason) })
   career = save.decode(contents) catch why { fail Refusal.unreadable(why) }
   if seed is some(wanted) and wanted != career.seed { fail Refusal.other_seed(career.seed) }

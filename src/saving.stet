@@ -4,6 +4,8 @@ import ./save_file { Refusal, SaveFile }
 
 // Resumes the career in the file, or starts one there.
 pub fn start(edit file: SaveFile, seed: Int?) -> App {
+  claim before App.new(_) { SaveFile.resume returned none }
+
   if file.resume(seed) is some(career) { return App.resume(career) }
   var app = App.new(seed else random_seed())
   save(edit file, edit app)
