@@ -30,6 +30,7 @@
     I pick leaves the game as if I'd pressed nothing.
 15. Unless I gave `--seed` alone, the bottom row says "Not saved" for as long as my career isn't
     saved, and `q` never loses a pick without asking.
+16. The game never opens a new career in place of a saved one that it couldn't read.
 
 Each of these holds in every year of a career.
 
@@ -105,6 +106,7 @@ Each of these holds in every year of a career.
 - The folder for the usual save is made if it's missing. One that `--save` names isn't.
 - The usual save is refused if the game's folder is a link that leads nowhere. Any other such link
   on the way to a save counts as a missing folder, since the game may not look there.
-- A save that's read-only is resumed, and the game plays on without saving. It also plays, and says
-  so, with no home folder or with a `--save` folder that can't be entered.
+- A save that's read-only, or in a folder that can't be written, is resumed. "Not saved" appears at
+  the first move.
+- A folder that can't be entered is refused even if there's no save in it, since the game can't tell.
 - `n` puts the new career's seed in the save, so the old `--seed` no longer matches it.

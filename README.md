@@ -80,10 +80,10 @@ bottom row says "Not saved" until a save succeeds. `q` then tries the save again
 it asks first whenever you've picked since the last good save, even if that career is finished or
 `n` has replaced it. With `--seed` alone, `q` asks only when an unfinished career has picks.
 
-A file is refused if it isn't an intact save, if it's a link that leads nowhere, if another copy of
-the game is using it, or if its seed isn't the one that `--seed` gives. The game then prints why,
-exits with 1, and leaves the file as it was. To start over from a damaged save, move it or remove
-it.
+A file is refused if it can't be read, if its folder can't be entered, if it's a link that leads
+nowhere, if it isn't an intact save, if another copy of the game is using it, or if its seed isn't
+the one that `--seed` gives. The game then prints why, exits with 1, and leaves the file as it was.
+To start over from a damaged save, move it or remove it.
 
 To keep your save in a synced folder, quit the game, move the save there, and leave a link in its
 place. The game saves through the link. Its whole folder can be a link too.

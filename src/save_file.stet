@@ -74,10 +74,7 @@ fn refusal(reason: FsError) -> Refusal {
 }
 
 fn SaveFile.lock_and_read(edit self) -> List<u8>? {
-  // A folder that can't be entered is one that can't be written. If there's a save in it after all,
-  // `write` won't replace it.
-  found = io.stat(@path) catch io.Error { reason: :denied, .. } { return none }
-  stat = found else {
+  stat = io.stat(@path) else {
     // The career may be on a disk that isn't there just now.
     if is_broken_link(@path) or @own_folder is some(folder) and is_broken_link(folder) {
       fail Refusal.broken_link

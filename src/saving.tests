@@ -66,6 +66,10 @@ fn expect_refused(arguments: Str, reason: Str) {
   expect read_file_bytes("career") == before
 }
 
+fn chmod(path: Path, mode: Int) {
+  main_host().run_function(() => file_details.chmod(path, mode))
+}
+
 fn after_eight_shifts() -> HostProcess {
   game = open("--seed 7 --save career")
   expect squeeze(press(game, "1 ".repeat(8))).contains("Gophers 1 - 4 Elks 2nd period 4:37")
@@ -186,7 +190,7 @@ test "of two copies that start at once, one plays and the other is refused" with
 test "in a folder that can't be written, it plays, says so, and asks after the first pick"
     with scenarios {
   scenarios.run(main.main, autostart: false, files: [("locked/other", "")], () => {
-    main_host().run_function(() => file_details.chmod("locked", each(0o555, 0)))
+    chmod("locked", 0o555)
     first = open("--save locked/career")
     expect screen(first).contains("Owed a turn")
       and screen(first).contains("Not saved: can't write")
@@ -278,19 +282,16 @@ fn expect_usual_refused(arguments: Str, reason: Str) {
   expect game.terminal_output().lines() == ["shift: {usual_save}: {reason}"]
 }
 
-fn chmod(path: Path, mode: Int) {
-  main_host().run_function(() => file_details.chmod(path, mode))
-}
-
 test "a save in a folder that can't be entered is refused, and resumes once it can be"
     with scenarios {
   scenarios.run(main.main, autostart: false, settings: ["HOME=/home/coach"], () => {
     write_file(usual_save, old_save)
     arguments = each("", "--save {usual_save}")
-    chmod(usual_folder, each(0o644, 0))
+    folder: Path = if each(true, false) { usual_folder } else { "/home/coach" }
+    chmod(folder, each(0o644, 0))
     expect_usual_refused(arguments, "access is denied")
 
-    chmod(usual_folder, each(0o755, 0o555))
+    chmod(folder, each(0o755, 0o555))
     expect squeeze(screen(open(arguments))).contains("Gophers 1 - 4 Elks 2nd period 4:37")
   })
 }
