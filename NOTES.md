@@ -1,11 +1,9 @@
 # Notes
 
 ## Open questions about the spec
-- May the coach sit down the child who has played least? The ticket lets any child sit, but SPEC.md
-  and rule 2 always put that child on a card, and the ticket doesn't lift that. So rule 2 wins: at a
-  whistle where no other available child has played as little, this season or today, the child's row
-  says "(can't sit)" and the cards are the usual ones. They sit again as soon as that's over. If a
-  sitting child should count as unavailable instead, rule 2 has to say so.
+- Should `q` check a save that last succeeded? The game only looks at the file when it saves. So if
+  something else removes or replaces it after your last move, there's no "Not saved", and `q` quits
+  without asking or writing it again.
 
 ## Rules that must always hold
 1. The skaters' recorded seconds total five times the seconds played, today and over the season.
@@ -49,8 +47,7 @@ Each of these holds in every year of a career.
   over. A scorer and the child who passed become friends, if each has fewer than two. A friendship
   lasts until one of them leaves.
 - Only a small mishap, such as a broken lace, makes a child unavailable. It lasts one to three
-  whistles, and at most three children are away at once, so the team is never short-handed. Time
-  missed that way still counts against fairness and the promise, so it has to be made up.
+  whistles, and at most three children are away at once, so the team is never short-handed.
 - The first group has the available child with the least ice time for the season, and the one with
   the least today. In a tie one child is enough, so another who's marked `▸` may be on no card.
 - The second group is picked to defend if the Gophers are ahead, and to attack if they're tied or
@@ -108,5 +105,6 @@ Each of these holds in every year of a career.
   on the way to a save counts as a missing folder, since the game may not look there.
 - A save that's read-only, or in a folder that can't be written, is resumed. "Not saved" appears at
   the first move.
-- A folder that can't be entered is refused even if there's no save in it, since the game can't tell.
+- A folder that can't be entered is refused even with no save in it, since the game can't tell. If
+  a link leads there, Stet's runtime prints a line about its limits before the game's own.
 - `n` puts the new career's seed in the save, so the old `--seed` no longer matches it.

@@ -40,6 +40,9 @@ A season is worth 100 points:
 If any child plays less than 2:45 in a game, the promise is broken for the season, and later games
 don't mend it. That takes no further points, but no total will then earn you praise.
 
+Time that a child loses to a mishap counts against the points and the promise, even in the rare game
+where it can't be made up.
+
 ## Sitting a child down
 At a whistle, press a child's initial, in either case, to get three cards without them. Their row on
 the bench says "(sitting)". They stay there until you press it again, another initial sits that
@@ -52,8 +55,9 @@ a mishap does nothing. If that's the child you had sat down, and you sit another
 before you pick, the first is sitting as before.
 
 The child with the least ice time is always on a card. So while every other available child has
-played more, today or this season, the row says "(can't sit)" and you get the usual cards. The child
-sits again at the first whistle where that's no longer so.
+played more, today or this season, the row says "(can't sit)" and you get the usual cards. That
+holds even for a child who has played most today. The child sits again at the first whistle where
+they're no longer alone in having played least.
 
 ## A career
 A career is three seasons, worth 300 points. The minutes you give now make the team you get later.
