@@ -109,6 +109,8 @@ place. The game saves through the link. Its whole folder can be a link too.
 - At the whistle where you sit a child, only who sits and the groups change: not the clock, the
   score, the opponents, the mishaps or the luck. Trying another child first makes no difference.
   That leaving a child sitting doesn't change the luck at later whistles is only tested.
+- If the child who's asked to sit is away as the whistle blows, bringing back a child who took their
+  place asks the first to sit again, however many were tried.
 - The second group is "Hold the lead" when your team is ahead, and "Go for a goal" otherwise. That
   its children suit the job is only tested.
 - The third group has a pair of friends in it whenever two friends are available and neither is
@@ -138,6 +140,10 @@ place. The game saves through the link. Its whole folder can be a link too.
 - Finishing a career raises your best total if it beats it, and never lowers it. An unfinished
   career leaves it alone. Deciding when a career is finished, and carrying the best into the next
   one, are only tested.
+- On starting with a save, a new career opens only if the disk says that there's no such file, and
+  never because looking or reading failed. Telling a broken link from no file is only tested.
+- Once a save has failed, only another attempt can clear that, or forget that you've picked since
+  the last good one. Showing "Not saved", and what `q` then does, are only tested.
 
 ### Where the proofs stop
 - They're about the game's own records. They say nothing of what's drawn, or of which key does what.
@@ -165,6 +171,9 @@ place. The game saves through the link. Its whole folder can be a link too.
   chosen seeds, and two saves from then, are the evidence.
 - Refusing a file, and keeping the last good save through a full or failing disk, a kill, a power
   cut and a second copy.
+- Resuming and saving through links.
+- That "Not saved" is shown exactly while your career isn't on the disk, and that `q` saves or asks.
+  Tests press keys at random while a disk fills and empties, and with no home folder.
 - The newcomers' skills and initials, that their names are new to the career, and which friendships
   last into the next year.
 - That each key does what it says, and that a shift ends the same way whether it's watched or
@@ -178,7 +187,7 @@ place. The game saves through the link. Its whole folder can be a link too.
 A few tests in view.tests, changes_view.tests, saving.tests, main.tests and test/run.stet pin the
 figures from chosen seeds, and retuning the game means updating those. No rule in NOTES.md relies on
 them. But a save holds only a seed and the coach's moves, so retuning also changes the careers that
-are already saved. save.tests and saving.tests each keep an old save to catch that.
+are already saved. save.tests and saving.tests keep old saves to catch that.
 
 ## The files in src/
 | File | What it's for |
