@@ -88,7 +88,8 @@ test "whenever the disk fills, q saves if it can, and asks exactly when a pick w
   has_home = each(true, false)
   follow(seed, year, has_home, (coaching, step, is_pick_at_risk) => if step is :quit {
     expect coaching.session.has_quit() == not is_pick_at_risk
-    if has_home and Fs.free_bytes > 0 { expect coaching.is_on_disk() }
+    has_room = Fs.free_bytes >= save.encode(coaching.app.career).size
+    if has_home and has_room { expect coaching.is_on_disk() }
   })
 }
 
