@@ -29,6 +29,15 @@ fn Coaching.is_on_disk(self) -> Bool { Fs.files.get("career") == save.encode(@ap
 
 type Step = pick | sit | enter | help | finish_year | new_career | fill_disk | empty_disk | quit
 
+// Far quicker than pressing the keys, and saved only afterwards.
+fn play_year(edit app: App) {
+  while not app.career.season.is_over() {
+    if app.career.season.game.phase is :over { app.go_on() }
+    app.pick(0)
+    app.skip_to_whistle()
+  }
+}
+
 // Returns whether a group was picked.
 fn Coaching.take_step(edit self, step: Step) -> Bool {
   page = @press("")
@@ -39,15 +48,15 @@ fn Coaching.take_step(edit self, step: Step) -> Bool {
     :enter => _ = @press("\r")
     :help => _ = @press("?")
     :finish_year => if is_whistle {
-      _ = @press("1 ")
-      Coach.dutiful.play_year(edit @app.career)
+      play_year(edit @app)
       _ = @press("\r")
     }
     :new_career => if page.contains("n new career") {
       if @press("n").contains("Start a new career?") { _ = @press("y") }
     }
-    :fill_disk => Fs.free_bytes = 0
-    :empty_disk => Fs.free_bytes = 1 << 20
+    // Setting `free_bytes` wouldn't keep it full, since a replaced save gives its bytes back.
+    :fill_disk => Fs.max_file_size = 0
+    :empty_disk => Fs.max_file_size = 1 << 20
     :quit => if @press("q").contains("Leave the rink?") { _ = @press("n") }
   }
 
@@ -88,8 +97,7 @@ test "whenever the disk fills, q saves if it can, and asks exactly when a pick w
   has_home = each(true, false)
   follow(seed, year, has_home, (coaching, step, is_pick_at_risk) => if step is :quit {
     expect coaching.session.has_quit() == not is_pick_at_risk
-    has_room = Fs.free_bytes >= save.encode(coaching.app.career).size
-    if has_home and has_room { expect coaching.is_on_disk() }
+    if has_home and Fs.max_file_size > 0 { expect coaching.is_on_disk() }
   })
 }
 
