@@ -114,3 +114,18 @@ test "a power cut leaves the last good save or the new one" {
   Disk.restart(each(0..10))
   expect resume()?.moves.size is some(count) and (count == 2 or count == 1 and not is_saved)
 }
+
+test "a save that fails at any step, and works when it's tried again, outlasts a power cut" {
+  var file = SaveFile.new("career")
+  file.write(after_shifts(1))
+  Fs.failing_changes = [each(0..10)]
+  file.write(after_shifts(2)) catch _ {
+    Fs.failing_changes = []
+    file.write(after_shifts(2))
+  }
+
+  Fs.failing_changes = []
+  _ = take file
+  Disk.restart(each(0..10))
+  expect resume()?.moves.size == 2
+}
