@@ -1,9 +1,7 @@
 # Notes
 
 ## Open questions about the spec
-- Should `q` check a save that last succeeded? The game only looks at the file when it saves. So if
-  something else removes or replaces it after your last move, there's no "Not saved", and `q` quits
-  without asking or writing it again.
+There are none.
 
 ## Rules that must always hold
 1. The skaters' recorded seconds total five times the seconds played, today and over the season.
@@ -27,7 +25,8 @@
 14. At one whistle, sitting the same child always gives the same cards. Changing my mind back before
     I pick leaves the game as if I'd pressed nothing.
 15. Unless I gave `--seed` alone, the bottom row says "Not saved" for as long as my career isn't
-    saved, and `q` never loses a pick without asking.
+    saved, and `q` never loses a pick without asking. The game looks at the save only when it saves,
+    so `q` doesn't check one that last succeeded.
 16. The game never opens a new career in place of a saved one that it couldn't read.
 
 Each of these holds in every year of a career.
