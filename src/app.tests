@@ -2,7 +2,7 @@
 import random
 import system { FakeDisk }
 import extra/term_ui as ui
-import ./coaches { Coach }
+import ./coaches { first_whistle_of, Coach }
 import ./roster { Year }
 import ./save
 import ./save_file { SaveFile }
@@ -29,15 +29,6 @@ fn Coaching.is_on_disk(self) -> Bool { Fs.files.get("career") == save.encode(@ap
 
 type Step = pick | sit | enter | help | finish_year | new_career | fill_disk | empty_disk | quit
 
-// Far quicker than pressing the keys, and saved only afterwards.
-fn play_year(edit app: App) {
-  while not app.career.season.is_over() {
-    if app.career.season.game.phase is :over { app.go_on() }
-    app.pick(0)
-    app.skip_to_whistle()
-  }
-}
-
 // Returns whether a group was picked.
 fn Coaching.take_step(edit self, step: Step) -> Bool {
   page = @press("")
@@ -48,7 +39,8 @@ fn Coaching.take_step(edit self, step: Step) -> Bool {
     :enter => _ = @press("\r")
     :help => _ = @press("?")
     :finish_year => if is_whistle {
-      play_year(edit @app)
+      // This is far quicker than pressing the keys, and is saved only afterwards.
+      Coach.dutiful.play_year(edit @app)
       _ = @press("\r")
     }
     :new_career => if page.contains("n new career") {
@@ -68,7 +60,7 @@ fn Coaching.take_step(edit self, step: Step) -> Bool {
 fn follow(seed: Int, year: Year, has_home: Bool, check: fn(Coaching, Step, Bool)) {
   var file = SaveFile.new("career"), rng = random.new(seed)
   var app = if has_home { saving.start(edit file, seed) } else { App.new(seed) }
-  Coach.dutiful.play_up_to(year, edit app.career)
+  app.career = first_whistle_of(year, seed)
   if has_home { file.write(app.career) } else { app.record_save(:missing) }
 
   var coaching = Coaching { app }, is_pick_at_risk = false

@@ -108,8 +108,8 @@ test "the page lists exactly those who are gone next year, and who comes in thei
   is_second: Bool,
 ) {
   var app = screens.at_bench(seed)
-  coach.play_up_to(if is_second { 2 } else { 1 }, edit app.career)
-  coach.play_year(edit app.career)
+  coach.play_up_to(if is_second { 2 } else { 1 }, edit app)
+  coach.play_year(edit app)
   for _ in 0..2 { app.go_on() }
   (was, rows) = (copy app.career.season.game.team.children, who_leaves(app))
   expect not draw(app).rows.any(row => row.text().contains("…"))

@@ -1,11 +1,25 @@
-// Coaches who pick by a fixed habit, for tests that play whole seasons.
+// Plays on without a screen, for tests that need a shift, a year or a whole career behind them.
 import random { Rng }
+import ./app { App }
 import ./career { Career }
 import ./game { Choice, Game }
 import ./offers { Offer }
 import ./roster { Year }
 import ./season { Season }
+import ./team { Line, Team }
 
+pub fn play_shift(edit team: Team, line: Line, seconds: Size) {
+  for _ in 0..seconds { team.play_second(line) }
+}
+
+// Seed 7's career, after this many shifts of the first card.
+pub fn after_shifts(count: Size) -> Career {
+  var career = Career.new(7)
+  for _ in 0..count { expect career.replay(:pick(0)) }
+  career
+}
+
+// Each picks by a fixed habit.
 pub type Coach = careless | ruthless | dutiful | thoughtful
 
 pub fn Coach.choose(self, game: Game, three: [Offer; 3], edit rng: Rng) -> Choice {
@@ -52,22 +66,36 @@ pub fn play_season(coach: Coach, seed: Int, check: fn(Game, [Offer; 3])) -> Seas
 }
 
 // Plays what's left of this year, and stops in the lobby after its last game.
-pub fn Coach.play_year(self, edit career: Career) {
-  var rng = random.stream(career.seed, 1)
-  while not career.season.is_over() {
-    if copy career.season.game.phase is :choosing(three) {
-      career.pick(@choose(career.season.game, three, edit rng))
-      career.finish_shift()
+pub fn Coach.play_year(self, edit app: App) {
+  var rng = random.stream(app.career.seed, 1)
+  while not app.career.season.is_over() {
+    if copy app.career.season.game.phase is :choosing(three) {
+      app.pick(@choose(app.career.season.game, three, edit rng))
+      app.skip_to_whistle()
     } else {
-      career.go_on()
+      app.go_on()
     }
   }
 }
 
 // Plays a new career as far as this year's first whistle.
-pub fn Coach.play_up_to(self, year: Year, edit career: Career) {
+pub fn Coach.play_up_to(self, year: Year, edit app: App) {
   for _ in 1..year {
-    @play_year(edit career)
-    while career.season.is_over() { career.go_on() }
+    @play_year(edit app)
+    while app.career.season.is_over() { app.go_on() }
   }
+}
+
+// Plays a new career as far as year 3's summary.
+pub fn Coach.finish_career(self, edit app: App) {
+  @play_up_to(3, edit app)
+  @play_year(edit app)
+  app.go_on()
+}
+
+// A career that has had the first card until this year.
+pub fn first_whistle_of(year: Year, seed: Int) -> Career {
+  var app = App.new(seed)
+  Coach.dutiful.play_up_to(year, edit app)
+  app.career
 }

@@ -1,6 +1,4 @@
-fn play(edit team: Team, line: Line, seconds: Size) {
-  for _ in 0..seconds { team.play_second(line) }
-}
+import ./coaches { play_shift }
 
 fn offers_for(team: Team, available: [ChildId], is_leading: Bool, seed: Int) -> [Offer; 3] {
   var rng = random.new(seed)
@@ -10,28 +8,28 @@ fn offers_for(team: Team, available: [ChildId], is_leading: Bool, seed: Int) -> 
 
 test "the child with the least ice time is offered, even straight off the ice" (seed: Int) {
   var team = Team.new()
-  play(edit team, [0, 1, 2, 3, 4], 200)
-  play(edit team, [5, 6, 7, 8, 9], 200)
+  play_shift(edit team, [0, 1, 2, 3, 4], 200)
+  play_shift(edit team, [5, 6, 7, 8, 9], 200)
   team.take_break(200)
-  play(edit team, [6, 7, 8, 9, 10], 199)
+  play_shift(edit team, [6, 7, 8, 9, 10], 199)
   expect team.children[10].tiredness == 995
   expect offers_for(team, roster.ids(), false, seed)[0].line.has(10)
 }
 
 test "one group has both the least for the season and the least today" (seed: Int) {
   var team = Team.new()
-  play(edit team, [0, 1, 2, 3, 4], 900)
-  play(edit team, [5, 6, 7, 8, 9], 100)
+  play_shift(edit team, [0, 1, 2, 3, 4], 900)
+  play_shift(edit team, [5, 6, 7, 8, 9], 100)
   team.start_game()
-  play(edit team, [1, 2, 3, 4, 10], 10)
-  play(edit team, [5, 6, 7, 8, 9], 10)
+  play_shift(edit team, [1, 2, 3, 4, 10], 10)
+  play_shift(edit team, [5, 6, 7, 8, 9], 10)
   line = offers_for(team, roster.ids(), false, seed)[0].line
   expect line.has(10) and line.has(0)
 }
 
 test "a child who has had plenty isn't owed a turn just because a game is starting" (seed: Int) {
   var team = Team.new()
-  play(edit team, [0, 1, 2, 3, 4], 900)
+  play_shift(edit team, [0, 1, 2, 3, 4], 900)
   team.start_game()
   expect offers_for(team, roster.ids(), false, seed)[0].line.all(id => id >= 5)
 }
@@ -61,18 +59,18 @@ test "with three away and one sitting, the other seven still make three differen
 test "any child can be spared but one who's alone in having played least, this season or today" {
   var team = Team.new()
   expect roster.ids().all(id => can_spare(id, team, roster.ids()))
-  play(edit team, [0, 1, 2, 3, 4], 900)
-  play(edit team, [5, 6, 7, 8, 9], 100)
+  play_shift(edit team, [0, 1, 2, 3, 4], 900)
+  play_shift(edit team, [5, 6, 7, 8, 9], 100)
   team.start_game()
-  play(edit team, [1, 2, 3, 4, 10], 10)
-  play(edit team, [5, 6, 7, 8, 9], 10)
+  play_shift(edit team, [1, 2, 3, 4, 10], 10)
+  play_shift(edit team, [5, 6, 7, 8, 9], 10)
   expect roster.ids().filter(id => not can_spare(id, team, roster.ids())) == [0, 10]
 
   // A tie with a child who's away is no help.
   available: List<ChildId> = [0, 1, 2, 3, 4, 5, 6, 7]
   team.start_game()
-  play(edit team, [0, 1, 2, 3, 4], 10)
-  play(edit team, [0, 1, 2, 5, 6], 10)
+  play_shift(edit team, [0, 1, 2, 3, 4], 10)
+  play_shift(edit team, [0, 1, 2, 5, 6], 10)
   expect can_spare(7, team, roster.ids()) and not can_spare(7, team, available)
 }
 
@@ -108,7 +106,7 @@ test "the pals include a pair of friends, whoever has played and whoever is away
   var team = Team.new(), rng = random.new(seed)
   friendships = Friendships.new(edit rng)
   for _ in 0..3 {
-    play(edit team, Line(rng.sample(roster.ids(), 5)), rng.between(1, 300))
+    play_shift(edit team, Line(rng.sample(roster.ids(), 5)), rng.between(1, 300))
     available = rng.sample(roster.ids(), rng.between(8, 11))
     pals = make(team, friendships, available, false, edit rng)[2].line
     expect pals.any(id => friendships.of(id).any(friend => pals.has(friend)))
@@ -119,7 +117,7 @@ test "the pals include a pair of friends when one of every pair is worn out" {
   var team = Team.new(), rng = random.new(1)
   friendships = Friendships.new(edit rng)
   one_of_each = roster.ids().filter(id => friendships.of(id).any(friend => friend > id))
-  play(edit team, Line(one_of_each), 600)
+  play_shift(edit team, Line(one_of_each), 600)
   pals = make(team, friendships, roster.ids(), false, edit rng)[2]
   expect friendships.count_pairs_in(pals.line) >= 1
 }

@@ -1,25 +1,7 @@
 import random
-import ./coaches { Coach }
+import ./app { App }
+import ./coaches { Coach, after_shifts }
 import ./roster { ChildId }
-
-fn after_shifts_of_1(seed: Int, count: Size) -> Career {
-  var career = Career.new(seed)
-  for _ in 0..count {
-    career.pick(0)
-    career.finish_shift()
-  }
-
-  career
-}
-
-fn finished(seed: Int, coach: Coach) -> Career {
-  var career = Career.new(seed, 250)
-  coach.play_up_to(3, edit career)
-  coach.play_year(edit career)
-  career.go_on()
-  career.go_on()
-  career
-}
 
 // Generators can't be compared, but if they differed, the next shift would show it.
 fn expect_same(a: Career, b: Career) {
@@ -88,7 +70,7 @@ test "a career that's resumed with a child sitting goes as it does in one go" (s
 }
 
 test "a save doesn't grow with changes of mind" {
-  var once = after_shifts_of_1(7, 8), dithered = after_shifts_of_1(7, 8)
+  var once = after_shifts(8), dithered = after_shifts(8)
   for i in 0..100 {
     dithered.sit(if i % 3 == 0 { none } else { ChildId(i % 11) })
   }
@@ -99,7 +81,7 @@ test "a save doesn't grow with changes of mind" {
 }
 
 test "a save that's cut short, added to, or changed in any bit is refused" {
-  saved = encode(after_shifts_of_1(7, 8))
+  saved = encode(after_shifts(8))
   for size in 0..saved.size { expect decode(saved[..size]) fails Unreadable(_) }
   expect decode(saved + [0]) fails Unreadable.damaged
   for bit in 0..8 * saved.size {
@@ -114,7 +96,10 @@ test "a shopping list isn't a save" {
 }
 
 test "moves that can't be made are refused, even with the right checksum" {
-  over = finished(2, :dutiful).moves
+  var app = App.new(2)
+  Coach.dutiful.finish_career(edit app)
+  app.go_on()
+  over = app.career.moves
   moves: List<Move> =
     each([:go_on], List.filled(200, :pick(0)), over + [:go_on], over + [:pick(0)], over + [:sit(0)])
   contents = concat([heading, bytes.encode(Save { seed: 2, moves, earlier_best: none })])

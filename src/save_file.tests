@@ -1,13 +1,8 @@
 import file_details
 import system { FakeDisk }
+import ./coaches { after_shifts }
 
 with Fs, Disk, FileInfo, FileControl = FakeDisk.new()
-
-fn after_shifts(count: Size) -> Career {
-  var career = Career.new(7)
-  for _ in 0..count { expect career.replay(:pick(0)) }
-  career
-}
 
 // Saves as a copy of the program that then quits.
 fn leave_save(career: Career) {

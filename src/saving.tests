@@ -6,8 +6,7 @@ import server/scenarios {
   HostProcess, becomes_true, main_host, read_file_bytes, set_disk_fault, start_command, wait,
   write_file,
 }
-import ./career { Career }
-import ./coaches { Coach }
+import ./coaches { first_whistle_of }
 import ./main
 import ./roster
 import ./save
@@ -462,9 +461,7 @@ test "q saves what a full disk wouldn't take, and then doesn't ask" with scenari
 
 // Seed 2's career page after picking 1 throughout, with the disk full since year 3's first whistle.
 fn finish_on_full_disk() -> HostProcess {
-  var career = Career.new(2)
-  Coach.dutiful.play_up_to(3, edit career)
-  write_file("career", save.encode(career))
+  write_file("career", save.encode(first_whistle_of(3, 2)))
   game = open("--seed 2 --save career")
   set_disk_fault(:full)
   page = screen(coach_career(game, 1, false))

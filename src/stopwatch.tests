@@ -86,7 +86,7 @@ pub type Scene = whistle | shift(Line) | lobby | summary
 // every minute during the shifts, in the lobby after each game, and at the end.
 pub fn follow_season(coach: Coach, seed: Int, year: Year, check: fn(Scene, App, Stopwatch)) {
   var app = screens.at_bench(seed), rng = random.stream(seed, 1)
-  coach.play_up_to(year, edit app.career)
+  coach.play_up_to(year, edit app)
   var stopwatch = Stopwatch { year, games: [] }
   for today in 0..5 {
     stopwatch.games.push(GameTimes {})

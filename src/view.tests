@@ -51,15 +51,6 @@ fn SeasonScreens.expect_result(self, winning: Int, fairness: Int, verdict: Str) 
   expect words.contains("│ {verdict} │")
 }
 
-// Plays a new career as far as year 3's summary.
-fn finish_career(edit app: App, coach: Coach) {
-  app.pick(0)
-  app.skip_to_whistle()
-  coach.play_up_to(3, edit app.career)
-  coach.play_year(edit app.career)
-  app.go_on()
-}
-
 test "a whistle shows the children, the opponents and three groups" {
   var app = at_bench(1), session = ui.Session.new((80, 24))
   text = press(edit session, edit app, "1 2 ")
@@ -229,8 +220,8 @@ test "the last report and the summary fit, however the season was coached" (
   year: Year,
 ) {
   var app = at_bench(seed), session = ui.Session.new((80, 24))
-  coach.play_up_to(year, edit app.career)
-  coach.play_year(edit app.career)
+  coach.play_up_to(year, edit app)
+  coach.play_year(edit app)
   report = screen(edit session, edit app)
   expect report.contains("Game 5 of 5") and not report.contains("…")
   summary = press(edit session, edit app, "\r")
@@ -292,7 +283,7 @@ test "q asks at the start of a later game too, and Escape goes back to the same 
 test "q doesn't ask before a career's first pick, or from year 3's summary on" {
   var app = at_bench(1), session = ui.Session.new((80, 24))
   if each(none, "", "\r", "n") is some(keys) {
-    finish_career(edit app, :dutiful)
+    Coach.dutiful.finish_career(edit app)
     _ = press(edit session, edit app, keys)
   }
 
@@ -356,7 +347,7 @@ test "q asks after the first pick, and between years, if nothing is being saved"
   _ = press(edit session, edit app, "1")
   if each(none, "\r", "\r\r", "\r\r\r") is some(keys) {
     app.skip_to_whistle()
-    Coach.dutiful.play_year(edit app.career)
+    Coach.dutiful.play_year(edit app)
     _ = press(edit session, edit app, keys)
   }
 
@@ -366,8 +357,8 @@ test "q asks after the first pick, and between years, if nothing is being saved"
 
 test "n asks before it gives up a career, which then doesn't count as the best" {
   var app = at_bench(2), session = ui.Session.new((80, 24))
-  Coach.dutiful.play_up_to(each(1, 2), edit app.career)
-  Coach.dutiful.play_year(edit app.career)
+  Coach.dutiful.play_up_to(each(1, 2), edit app)
+  Coach.dutiful.play_year(edit app)
   summary = press(edit session, edit app, "\r")
   asked = press(edit session, edit app, "n")
   expect asked.contains("Start a new career?") and not asked.contains("…")
@@ -381,13 +372,13 @@ test "n asks before it gives up a career, which then doesn't count as the best" 
 test "n after year 3 starts again without asking, and the best total is kept until it's beaten" {
   var app = at_bench(2), session = ui.Session.new((80, 24))
   (first, second) = each((Coach.dutiful, Coach.ruthless), (Coach.ruthless, Coach.dutiful))
-  finish_career(edit app, first)
+  first.finish_career(edit app)
   earlier = app.career.total()
   Random.below.answer_next(5)
   expect press(edit session, edit app, each("n", "\rn")).contains("Year 1, Game 1 of 5")
   expect app.career.seed == 5 and app.career.season.game.team.children == roster.children()
 
-  finish_career(edit app, second)
+  second.finish_career(edit app)
   (page, total) = (squeeze(press(edit session, edit app, "\r")), app.career.total())
   expect (total > earlier) == (second is :dutiful)
   expect page.contains("Your career: {total} of 300")
@@ -415,7 +406,7 @@ test "every page has room to say that saving has failed, and why" {
 test "a promise that was broken in year 1 isn't brought up in year 2" {
   var app = at_bench(73), session = ui.Session.new((80, 24))
   expect play_game(edit session, edit app, "2").contains("broken")
-  Coach.dutiful.play_year(edit app.career)
+  Coach.dutiful.play_year(edit app)
   expect press(edit session, edit app, "\r").contains("broken")
   _ = press(edit session, edit app, "\r\r")
   for _ in 0..5 {
@@ -525,7 +516,7 @@ test "an initial sits nobody while the rink is still shown after the whistle" {
 
 test "an initial does nothing in the lobby, on a summary or between years" {
   var app = at_bench(1), session = ui.Session.new((80, 24))
-  Coach.dutiful.play_year(edit app.career)
+  Coach.dutiful.play_year(edit app)
   page = press(edit session, edit app, each("", "\r", "\r\r"))
   moves = copy app.career.moves
   expect press(edit session, edit app, "my") == page and app.career.moves == moves
@@ -539,7 +530,7 @@ test "the n and y that answer a question don't sit Noah or Yuri" {
   sat = press(edit session, edit app, "n")
   expect sitters(sat) == ["Noah"] and not sat.contains("new career")
 
-  Coach.dutiful.play_year(edit app.career)
+  Coach.dutiful.play_year(edit app)
   fresh = press(edit session, edit app, "\rny")
   expect fresh.contains("Year 1, Game 1 of 5") and sitters(fresh).is_empty()
 }
@@ -577,7 +568,7 @@ test "a child who's alone in having played least can't sit until they've had a t
 
 test "each child's initial sits that child, in every year" (seed: Int, year: Year) {
   var app = at_bench(seed), session = ui.Session.new((80, 24))
-  Coach.ruthless.play_up_to(year, edit app.career)
+  Coach.ruthless.play_up_to(year, edit app)
   for child in copy app.career.season.game.team.children {
     text = press(edit session, edit app, child.name.first_bytes(1).lower_ascii())
     expect sitters(text) == [child.name] and not cards(text).contains(child.name)
