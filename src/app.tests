@@ -2,28 +2,14 @@
 import random
 import system { FakeDisk }
 import extra/term_ui as ui
-import ./coaches { first_whistle_of, Coach }
+import ./coaches { Coach, first_whistle_of }
 import ./roster { Year }
 import ./save
 import ./save_file { SaveFile }
-import ./saving { Lender, Shelf }
-import ./screens
-import ./view
+import ./saving
+import ./screens { Coaching }
 
 with Fs, Disk, FileInfo, FileControl = FakeDisk.new()
-
-// The view and the saving as main joins them, with no terminal, so that a test can skip ahead.
-type Coaching { app: App, session: ui.Session = ui.Session.new((80, 24)) }
-
-fn Coaching.press(edit self, keys: Str) -> Text {
-  @session.send_keys(keys)
-  frame = @session.render((edit provider) => with ui.View = edit provider {
-    view.show(edit @app)
-    saving.save_if_due(edit @app)
-  })
-
-  frame.text()
-}
 
 fn Coaching.is_on_disk(self) -> Bool { Fs.files.get("career") == save.encode(@app.career) }
 
@@ -31,7 +17,7 @@ type Step = pick | sit | enter | help | finish_year | new_career | fill_disk | e
 
 // Returns whether a group was picked.
 fn Coaching.take_step(edit self, step: Step) -> Bool {
-  page = @press("")
+  page = @screen()
   is_whistle = page.contains("send a group out")
   match step {
     :pick => _ = @press("1 ")
@@ -63,20 +49,19 @@ fn follow(seed: Int, year: Year, has_home: Bool, check: fn(Coaching, Step, Bool)
   app.career = first_whistle_of(year, seed)
   if has_home { file.write(app.career) } else { app.record_save(:missing) }
 
-  var coaching = Coaching { app }, is_pick_at_risk = false
-  with Lender = Shelf { file: if has_home { file } else { none } } {
-    _ = coaching.press("\r")
-    for _ in 0..40 {
-      step = Step.all[rng.below(Step.all.size)]
-      has_picked = coaching.take_step(step)
-      is_pick_at_risk = (is_pick_at_risk or has_picked) and not coaching.is_on_disk()
-      check(coaching, step, is_pick_at_risk)
+  var coaching = Coaching { app, file: if has_home { file } else { none } }
+  var is_pick_at_risk = false
+  _ = coaching.press("\r")
+  for _ in 0..40 {
+    step = Step.all[rng.below(Step.all.size)]
+    has_picked = coaching.take_step(step)
+    is_pick_at_risk = (is_pick_at_risk or has_picked) and not coaching.is_on_disk()
+    check(coaching, step, is_pick_at_risk)
 
-      // It goes on from where it quit, so that later pages are reached too.
-      if coaching.session.has_quit() {
-        coaching.session = ui.Session.new((80, 24))
-        coaching.app.question = none
-      }
+    // It goes on from where it quit, so that later pages are reached too.
+    if coaching.session.has_quit() {
+      coaching.session = ui.Session.new((80, 24))
+      coaching.app.question = none
     }
   }
 }
@@ -99,7 +84,7 @@ test "the bottom row says \"Not saved\" exactly while the career isn't on the di
 ) {
   set_time_limit(120s)
   follow(seed, year, each(true, false), (coaching, _, _) => {
-    bottom_row = screens.draw(coaching.app).rows[23].text()
+    bottom_row = screens.draw(coaching.app).bottom_row()
     expect bottom_row.contains("Not saved") == not coaching.is_on_disk()
   })
 }

@@ -1,32 +1,17 @@
 // All but the last of these tests pin the figures from chosen seeds.
-import ./app { App }
 import ./coaches { Coach }
-import ./game { Choice }
-import ./screens { Screen, draw }
+import ./screens { Coaching, Screen, at_bench }
 
-// Plays a year with one card throughout each game, and goes on to the page that follows its
-// summary.
-fn play_year(edit app: App, cards: [Int; 5]) {
-  for card in cards {
-    while app.career.season.game.phase is :choosing(_) {
-      app.pick(Choice(card - 1))
-      app.skip_to_whistle()
-    }
-
-    app.go_on()
-  }
-
-  app.go_on()
+// Plays year 1 with these picks, and goes on to the page that follows its summary.
+fn after_year_1(seed: Int, games: [Str; 5]) -> Coaching {
+  var coaching = at_bench(seed)
+  _ = coaching.play_year(games)
+  _ = coaching.press("\r\r")
+  coaching
 }
 
-fn after_year_1(seed: Int, cards: [Int; 5]) -> App {
-  var app = screens.at_bench(seed)
-  play_year(edit app, cards)
-  app
-}
-
-fn who_leaves(app: App) -> List<Text> {
-  draw(app).panel("Who leaves").rows[1..].map(row => row.words())
+fn who_leaves(screen: Screen) -> List<Text> {
+  screen.panel("Who leaves").rows[1..].map(row => row.words())
 }
 
 // Each child's name, attack and defence. Nobody has played, is tired or is marked.
@@ -44,46 +29,45 @@ const first_to_move_up: List<Text> = [
 ]
 
 test "three move up after a fair year, and the rest return with what they learned" {
-  var app = after_year_1(2, [1; 5])
-  expect who_leaves(app) == first_to_move_up
-  expect draw(app).panel("Year 2").rows[0].words().starts_with("8 of the 11 will be back")
-  app.go_on()
-  expect draw(app).rows[0].words().starts_with("Year 2, Game 1 of 5 Gophers 0 - 0 Elks")
-  expect opening_bench(draw(app)) == [
+  var coaching = after_year_1(2, ["1"; 5])
+  expect who_leaves(coaching.screen()) == first_to_move_up
+  expect coaching.screen().panel("Year 2").rows[0].words().starts_with("8 of the 11 will be back")
+  bench = coaching.press("\r")
+  expect bench.rows[0].words().starts_with("Year 2, Game 1 of 5 Gophers 0 - 0 Elks")
+  expect opening_bench(bench) == [
     "Milo 50 20", "Olive 20 50", "Theo 20 20", "Kiran 70 68", "Dez 71 47", "Lucie 50 72",
     "Noah 58 58", "Wren 57 43", "Yuri 41 58", "Ines 43 43", "Pip 37 37",
   ]
 }
 
 test "benched children quit, and one who had a game of 5:29 returns" {
-  var app = after_year_1(73, [2, 1, 1, 1, 1])
-  expect who_leaves(app)
+  var coaching = after_year_1(73, ["2", "1", "1", "1", "1"])
+  expect who_leaves(coaching.screen())
     == first_to_move_up + [
       "Wren quits hockey: played 0:00 against the Elks Wade 10 10",
       "Ines quits hockey: played 0:00 against the Elks Isla 10 10",
       "Pip quits hockey: played 0:00 against the Elks Priya 10 10",
     ]
-  expect app.career.season.reports().any(report => report.seconds[4] == 329)
+  expect coaching.app.career.season.reports().any(report => report.seconds[4] == 329)
 
-  app.go_on()
-  bench = opening_bench(draw(app))
+  bench = opening_bench(coaching.press("\r"))
   expect [4, 7, 9, 10].map(id => bench[id])
     == ["Dez 71 47", "Wade 10 10", "Isla 10 10", "Priya 10 10"]
 }
 
 test "a child who played 2:44 quits" {
-  expect who_leaves(after_year_1(91, [3, 1, 1, 1, 1]))
+  var coaching = after_year_1(91, ["3", "1", "1", "1", "1"])
+  expect who_leaves(coaching.screen())
     == first_to_move_up + ["Noah quits hockey: played 2:44 against the Elks Nia 10 10"]
 }
 
 test "Kiran returns after a game of 4:09, and moves up after year 2" {
-  var app = after_year_1(23, [3, 1, 1, 1, 1])
-  expect who_leaves(app) == first_to_move_up
-  app.go_on()
-  expect opening_bench(draw(app))[3] == "Kiran 70 68"
+  var coaching = after_year_1(23, ["3", "1", "1", "1", "1"])
+  expect who_leaves(coaching.screen()) == first_to_move_up
+  expect opening_bench(coaching.press("\r"))[3] == "Kiran 70 68"
 
-  play_year(edit app, [1; 5])
-  expect who_leaves(app) == [
+  _ = coaching.play_year(["1"; 5])
+  expect who_leaves(coaching.press("\r\r")) == [
     "Kiran moves up an age group Kofi 50 20",
     "Dez moves up an age group Drew 20 50",
     "Lucie moves up an age group Lena 20 20",
@@ -91,9 +75,8 @@ test "Kiran returns after a game of 4:09, and moves up after year 2" {
 }
 
 test "a team with only four children back has eleven initials, and pals for the third card" {
-  var app = after_year_1(3, [2; 5])
-  app.go_on()
-  screen = draw(app)
+  var coaching = after_year_1(3, ["2"; 5])
+  screen = coaching.press("\r")
   bench = opening_bench(screen)
   expect bench[3..7] == ["Kiran 74 72", "Dez 74 54", "Lucie 54 74", "Noah 58 58"]
   expect bench[7..] == ["Wade 10 10", "Yara 10 10", "Isla 10 10", "Priya 10 10"]
@@ -107,15 +90,15 @@ test "the page lists exactly those who are gone next year, and who comes in thei
   coach: Coach,
   is_second: Bool,
 ) {
-  var app = screens.at_bench(seed)
-  coach.play_up_to(if is_second { 2 } else { 1 }, edit app)
-  coach.play_year(edit app)
-  for _ in 0..2 { app.go_on() }
-  (was, rows) = (copy app.career.season.game.team.children, who_leaves(app))
-  expect not draw(app).rows.any(row => row.text().contains("…"))
+  var coaching = at_bench(seed)
+  coach.play_up_to(if is_second { 2 } else { 1 }, edit coaching.app)
+  coach.play_year(edit coaching.app)
+  page = coaching.press("\r\r")
+  (was, rows) = (copy coaching.game().team.children, who_leaves(page))
+  expect not page.contains("…")
 
-  app.go_on()
-  now = app.career.season.game.team.children
+  _ = coaching.press("\r")
+  now = coaching.game().team.children
   gone = roster.ids().filter(id => now[id].name != was[id].name)
   expect rows.size == gone.size
   for i, id in gone {

@@ -1,7 +1,7 @@
 import ./screens { Row }
 
 test "the banner at a whistle says who scored, if anyone did" (seed: Int) {
-  var app = screens.at_bench(seed)
+  var app = screens.at_bench(seed).app
   while app.career.season.game.phase is :choosing(_) {
     before = copy app.career.season.game
     app.pick(0)
@@ -34,7 +34,7 @@ fn check_puck(lanes: [Row], game: Game, line: Line, has_scored: Bool) {
 
 test "the puck is with whoever has it, or in the right net, and nobody is drawn over" {
   set_time_limit(120s)
-  var app = screens.at_bench(each(0..3))
+  var app = screens.at_bench(each(0..3)).app
   while app.career.season.game.phase is :choosing(_) {
     goals = (app.career.season.game.goals_for, app.career.season.game.goals_against)
     app.pick(0)

@@ -1,15 +1,78 @@
-// Draws the whole screen and reads it back, for tests of what the coach sees.
+// Presses keys with no terminal and reads the screen back, for tests of what the coach sees.
 import extra/term_ui as ui
 import extra/tui { Style }
 import ./app { App }
+import ./game { Game }
 import ./look
+import ./save_file { SaveFile }
+import ./saving { Lender, Shelf }
 import ./view
 
-// A new career, with the help closed.
-pub fn at_bench(seed: Int) -> App {
-  var app = App.new(seed)
-  app.is_help_open = false
-  app
+// The view and the saving as main joins them.
+pub data Coaching {
+  app: App,
+  file: SaveFile? = none,
+  session: ui.Session = ui.Session.new((80, 24)),
+}
+
+// A new career that has just opened on the help, as with --seed alone.
+pub fn at_help(seed: Int) -> Coaching { Coaching { app: App.new(seed) } }
+
+// The same, with the help closed.
+pub fn at_bench(seed: Int) -> Coaching {
+  var coaching = at_help(seed)
+  coaching.app.is_help_open = false
+  coaching
+}
+
+pub fn Coaching.game(self) -> read Game { @app.career.season.game }
+
+// Handles any keys that were sent and any time that has passed, and draws the screen.
+pub fn Coaching.screen(edit self) -> Screen {
+  with Lender = Shelf { file: @file.take() } {
+    frame = @session.render((edit provider) => with ui.View = edit provider {
+      view.show(edit @app)
+      saving.save_if_due(edit @app)
+    })
+
+    @file = Lender.lend()
+    Screen { rows: frame.runs().map(runs => Row { cells: runs.flat_map(cells_of) }) }
+  }
+}
+
+pub fn Coaching.press(edit self, keys: Str) -> Screen {
+  @session.send_keys(keys)
+  @screen()
+}
+
+pub fn draw(take app: App) -> Screen {
+  var coaching = Coaching { app }
+  coaching.screen()
+}
+
+// Presses the next of these numbers at each whistle, round and round, and returns the lobby.
+pub fn Coaching.play_game(edit self, picks: Str) -> Screen {
+  var whistle = 0
+  while @game().phase is not :over {
+    played = @game().team.seconds_today
+    _ = @press("{Char(picks[whistle % picks.size])} ")
+    expect @game().team.seconds_today > played
+    whistle += 1
+  }
+
+  @screen()
+}
+
+// Plays a year with a string of picks for each game. It returns the lobbies, and stops in the last,
+// as `Coach.play_year` does.
+pub fn Coaching.play_year(edit self, games: [Str; 5]) -> List<Screen> {
+  var lobbies = List<Screen>()
+  for picks in games {
+    if not lobbies.is_empty() { _ = @press("\r") }
+    lobbies.push(@play_game(picks))
+  }
+
+  lobbies
 }
 
 data Cell { char: Char, style: Style }
@@ -36,11 +99,14 @@ pub type Screen { pub readonly rows: List<Row> }
 
 pub data Panel { title: Text, rows: List<Row> }
 
-pub fn draw(take app: App) -> Screen {
-  var session = ui.Session.new((80, 24))
-  frame = session.render((edit provider) => with ui.View = edit provider { view.show(edit app) })
-  Screen { rows: frame.runs().map(runs => Row { cells: runs.flat_map(cells_of) }) }
-}
+pub fn Screen.text(self) -> Text { @rows.map(row => row.text()).join("\n") }
+
+pub fn Screen.words(self) -> Text { squeeze(@text()) }
+
+pub fn Screen.contains(self, part: Str) -> Bool { @rows.any(row => row.text().contains(part)) }
+
+// It has the keys, and any warning.
+pub fn Screen.bottom_row(self) -> Text { @rows[@rows.size - 1].words() }
 
 fn cells_of(run: tui.Run) -> List<Cell> {
   run.text.char_list().map(char => Cell { char, style: run.style })

@@ -85,7 +85,7 @@ pub type Scene = whistle | shift(Line) | lobby | summary
 // Plays a career up to this year. Then it plays that season, and calls `check` at each whistle,
 // every minute during the shifts, in the lobby after each game, and at the end.
 pub fn follow_season(coach: Coach, seed: Int, year: Year, check: fn(Scene, App, Stopwatch)) {
-  var app = screens.at_bench(seed), rng = random.stream(seed, 1)
+  var app = screens.at_bench(seed).app, rng = random.stream(seed, 1)
   coach.play_up_to(year, edit app)
   var stopwatch = Stopwatch { year, games: [] }
   for today in 0..5 {
