@@ -97,9 +97,12 @@ pub fn Row.style_of(self, part: Str) -> Style {
 
 pub type Screen { pub readonly rows: List<Row> }
 
-pub data Panel { title: Text, rows: List<Row> }
+// `rows` is what's inside the border, and `end` is the first row of the screen that's below it.
+pub data Panel { title: Text, rows: List<Row>, end: Size }
 
-pub fn Screen.text(self) -> Text { @rows.map(row => row.text()).join("\n") }
+pub fn text_of(rows: [Row]) -> Text { rows.map(row => row.text()).join("\n") }
+
+pub fn Screen.text(self) -> Text { text_of(@rows) }
 
 pub fn Screen.words(self) -> Text { squeeze(@text()) }
 
@@ -112,8 +115,12 @@ fn cells_of(run: tui.Run) -> List<Cell> {
   run.text.char_list().map(char => Cell { char, style: run.style })
 }
 
-// What's inside the panel whose title starts this way.
 pub fn Screen.panel(self, title: Str) -> Panel {
+  @find_panel(title) else panic("there's no panel called {title}")
+}
+
+// The panel whose title starts this way.
+pub fn Screen.find_panel(self, title: Str) -> Panel? {
   for top, row in @rows {
     text = row.text()
     (before, some(rest)) = text.cut_text("╭ {title}") else continue
@@ -125,10 +132,11 @@ pub fn Screen.panel(self, title: Str) -> Panel {
       rows: @rows[top + 1..=top + height].map(below => Row {
         cells: below.cells[left + 1..=left + width],
       }),
+      end: top + height + 2,
     }
   }
 
-  panic("there's no panel called {title}")
+  none
 }
 
 pub fn squeeze(text: Str) -> Text { text.words().list().join(" ") }

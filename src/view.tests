@@ -1,7 +1,7 @@
 import random
 import ./coaches { Coach }
-import ./roster { Year }
-import ./screens { Coaching, Screen, at_bench, at_help, squeeze }
+import ./roster { ChildId, Year }
+import ./screens { Coaching, Screen, at_bench, at_help, text_of }
 
 data SeasonScreens { lobbies: List<Screen>, summary: Screen }
 
@@ -57,7 +57,7 @@ test "a shift that's watched ends as it would if it were skipped" (seed: Int) {
   var screen = watched.press("2")
   while watched.app.on_rink is some(line) {
     // The rink is on rows 15 to 21.
-    rink = screen.text().lines()[15..22].join("\n")
+    rink = text_of(screen.rows[15..22])
     expect line.all(id => rink.contains(watched.game().team.children[id].name))
     expect rink.count("X") == 5 and rink.count("●") == 1
     watched.session.advance(second_of_play)
@@ -384,16 +384,19 @@ fn after_shifts_of_2(count: Size) -> Coaching {
   coaching
 }
 
-// The children are on rows 3 to 13, and the cards on rows 15 to 22.
-fn bench_row(screen: Screen, id: Int) -> Text {
-  squeeze(screen.text().lines()[3 + id].first_chars(48))
+fn bench_row(screen: Screen, id: ChildId) -> Text {
+  screen.panel("Your bench").rows[1 + id].words()
 }
 
-fn cards(screen: Screen) -> Text { screen.text().lines()[15..23].join("\n") }
+// All that's below the bench, so during a shift it has the rink in place of the cards.
+fn cards(screen: Screen) -> Text { text_of(screen.rows[screen.panel("Your bench").end..]) }
+
+fn above_cards(screen: Screen) -> Text { text_of(screen.rows[..screen.panel("Your bench").end]) }
 
 // The children whose rows say that they're sitting.
 fn sitters(screen: Screen) -> List<Text> {
-  rows = roster.ids().map(id => bench_row(screen, id)).filter(row => row.ends_with("(sitting)"))
+  bench = screen.find_panel("Your bench") else return []
+  rows = bench.rows.map(row => row.words()).filter(row => row.ends_with("(sitting)"))
   rows.filter_map(
     row => row.words().first_where(word => word[0].is_letter()).map(name => Text(name))
   )
@@ -409,8 +412,7 @@ test "an initial sits a child down, and they stay off the cards and the ice" {
 
   sat = coaching.press(each("m", "M"))
   expect sitters(sat) == ["Maya"] and not cards(sat).contains("Maya")
-  expect sat.text().lines()[..15].join("\n").replace("(sitting)", "Pip      ")
-    == before.text().lines()[..15].join("\n")
+  expect above_cards(sat).replace("(sitting)", "Pip      ") == above_cards(before)
 
   expect sitters(coaching.press("1")) == ["Maya"]
   next = coaching.press(" ")
