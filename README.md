@@ -163,8 +163,8 @@ place. The game saves through the link. Its whole folder can be a link too.
 - That the screen shows the right figures. Tests play seasons from every year with a stopwatch of
   their own, and read back the scoreboard, the bench, the opponents, the cards, the lobby, the
   summary and the career page. Others read back the rink, and the page of who leaves.
-- That quitting and resuming never changes a career. Tests compare resumed careers with ones played
-  in a sitting, and one runs the program through three years, quitting at every whistle and page.
+- That quitting and resuming never changes a career. Tests compare resumed careers with ones that
+  were never quit, and one runs the program through three years, quitting at every whistle and page.
 - That "(sitting)" is shown for the child who sits, and that changing your mind back returns the
   earlier cards.
 - That a career with nobody sat down plays as it did before children could sit. The figures from

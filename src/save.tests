@@ -15,29 +15,29 @@ fn expect_same(a: Career, b: Career) {
   expect a.season.report() == b.season.report()
 }
 
-test "a career that's resumed on every page, and during shifts, goes as it does in one sitting" (
+test "a career that's resumed on every page, and during shifts, goes as it does in one go" (
   seed: Int,
   best: Int?,
 ) {
   set_time_limit(5m)
-  var sitting = Career.new(seed, best), resumed = Career.new(seed, best), rng = random.new(seed)
-  while sitting.page is not :career {
-    if sitting.season.game.phase is :choosing(_) {
+  var straight = Career.new(seed, best), resumed = Career.new(seed, best), rng = random.new(seed)
+  while straight.page is not :career {
+    if straight.season.game.phase is :choosing(_) {
       choice = rng.below(3)
-      sitting.pick(choice)
-      while sitting.season.game.phase is :playing(_) { sitting.play_second() }
+      straight.pick(choice)
+      while straight.season.game.phase is :playing(_) { straight.play_second() }
 
       // Each resume plays the whole career again, so this stops in only some of the shifts.
       resumed.pick(choice)
       resumed.play_second()
       if rng.below(50) == 0 { resumed = decode(encode(resumed)) } else { resumed.finish_shift() }
     } else {
-      sitting.go_on()
+      straight.go_on()
       resumed.go_on()
       resumed = decode(encode(resumed))
     }
 
-    expect_same(sitting, resumed)
+    expect_same(straight, resumed)
   }
 }
 
@@ -107,10 +107,10 @@ test "moves that can't be made are refused, even with the right checksum" {
 }
 
 // The first release that saved wrote this, one shift into year 3.
-const old_save: [u8] = embed "golden/year_3.save"
+const year_3_save: [u8] = embed "golden/year_3.save"
 
 test "an old save opens with the career that it was written with" {
-  career = decode(old_save)
+  career = decode(year_3_save)
   expect career.seed == 73 and career.earlier_best == 250
   expect career.season.year() == 3 and career.total() == 108
 }

@@ -12,6 +12,16 @@ import ./roster
 import ./save
 import ./screens { squeeze }
 
+const usual_folder = "/home/coach/.local/share/everybody-gets-a-shift"
+const usual_save = "/home/coach/.local/share/everybody-gets-a-shift/career"
+const synced_save = "/home/coach/Sync/career"
+
+// The last release before children could sit wrote this, after eight shifts of 1 from seed 7.
+const seed_7_save: [u8] = embed "golden/eight_shifts.save"
+
+// The last release in which a change of mind ended such a sitting wrote this, two shifts after one.
+const save_after_change_of_mind: [u8] = embed "golden/change_of_mind.save"
+
 // A terminal emulator, and how much of a copy's output it has been given.
 type Display { pane: tui.Pane = tui.Pane.new(80, 24, 0), bytes_shown: Size = 0 }
 
@@ -57,22 +67,58 @@ fn quit_when_asked(game: HostProcess) {
   expect game.wait_for_exit(1s) == 0
 }
 
-fn expect_refused(arguments: Str, reason: Str) {
-  before = read_file_bytes("career")
+// Runs the game, and expects one line that names the save and gives this reason.
+fn expect_refused(arguments: Str, path: Str, reason: Str) {
+  before = read_file_bytes(path)
   game = start_command(arguments, has_terminal: true)
   expect game.wait_for_exit(2s) == 1
-  expect game.terminal_output().lines() == ["shift: career: {reason}"]
-  expect read_file_bytes("career") == before
+  expect game.terminal_output().lines() == ["shift: {path}: {reason}"]
+  expect read_file_bytes(path) == before
 }
 
 fn chmod(path: Path, mode: Int) {
   main_host().run_function(() => file_details.chmod(path, mode))
 }
 
+fn link(target: Path, at: Path) {
+  main_host().run_function(() => file_details.make_symlink(target, at))
+}
+
+fn make_folders(folder: Path) { main_host().run_function(() => io.make_folders(folder)) }
+
 fn after_eight_shifts() -> HostProcess {
   game = open("--seed 7 --save career")
   expect squeeze(press(game, "1 ".repeat(8))).contains("Gophers 1 - 4 Elks 2nd period 4:37")
   game
+}
+
+// Presses this card at every whistle and Enter on every other page, as far as the page that has
+// `words`, and returns every page on the way. If `is_interrupted`, it quits and resumes on each.
+fn coach_until(
+  edit game: HostProcess,
+  words: Str,
+  card: Int = 1,
+  is_interrupted: Bool = false,
+) -> List<Text> {
+  var display = Display {}, pages = List<Text>()
+  loop {
+    page = display.catch_up(game)
+    pages.push(page)
+    if is_interrupted {
+      quit_unasked(game)
+      (game, display) = (open("--save career"), Display {})
+      expect display.catch_up(game) == page
+    }
+
+    if page.contains(words) { return pages }
+    type_keys(game, if page.contains("send a group out") { "{card} " } else { "\r" })
+    expect display.catch_up(game) != page
+  }
+}
+
+// The number that follows `words` on the screen.
+fn figure(game: HostProcess, words: Str) -> Int {
+  screen(game).cut_text(words).1?.words().first()?.to_int() else panic("there's no {words}")
 }
 
 test "quitting at a whistle comes back to it, and a kill comes back where the shift ends"
@@ -94,12 +140,9 @@ test "quitting at a whistle comes back to it, and a kill comes back where the sh
   })
 }
 
-// The last release before children could sit wrote this, after eight shifts of 1 from seed 7.
-const old_save: [u8] = embed "golden/eight_shifts.save"
-
 test "a save from before children could sit resumes, with nobody sitting" with scenarios {
   scenarios.run(main.main, autostart: false, () => {
-    write_file("old", old_save)
+    write_file("old", seed_7_save)
     game = open("--save old")
     expect screen(game) == screen(after_eight_shifts()) and not screen(game).contains("(sitting)")
     expect read_file_bytes("career") == read_file_bytes("old")
@@ -138,9 +181,6 @@ test "a sitting child who's away still sits after a change of mind, wherever it'
   })
 }
 
-// The last release in which a change of mind ended such a sitting wrote this, two shifts after one.
-const save_after_change_of_mind: [u8] = embed "golden/change_of_mind.save"
-
 test "an old save in which a change of mind ended a sitting resumes as it was played"
     with scenarios {
   scenarios.run(main.main, autostart: false, files: [("career", save_after_change_of_mind)], () => {
@@ -155,15 +195,19 @@ test "a save with another seed, one that's in use, half of one and a shopping li
     with scenarios {
   scenarios.run(main.main, autostart: false, () => {
     first = after_eight_shifts()
-    expect_refused("--save career", "another copy of the game is using it")
+    expect_refused("--save career", "career", "another copy of the game is using it")
     quit_unasked(first)
-    expect_refused("--seed 8 --save career", "its career has seed 7, which doesn't match --seed")
+    expect_refused(
+      "--seed 8 --save career",
+      "career",
+      "its career has seed 7, which doesn't match --seed",
+    )
 
     saved = read_file_bytes("career") else panic("it was saved")
     write_file("career", saved[..saved.size / 2])
-    expect_refused("--save career", "the save is damaged")
+    expect_refused("--save career", "career", "the save is damaged")
     write_file("career", "eggs\nmilk\nhockey tape\n")
-    expect_refused("--save career", "it isn't a saved career")
+    expect_refused("--save career", "career", "it isn't a saved career")
   })
 }
 
@@ -219,10 +263,6 @@ test "while the disk is full the last good save survives, and then saving picks 
   })
 }
 
-const usual_folder = "/home/coach/.local/share/everybody-gets-a-shift"
-const usual_save = "/home/coach/.local/share/everybody-gets-a-shift/career"
-const synced_save = "/home/coach/Sync/career"
-
 test "with no options there's one save under the home folder, which the options leave alone"
     with scenarios {
   scenarios.run(main.main, autostart: false, settings: ["HOME=/home/coach"], () => {
@@ -242,15 +282,9 @@ test "with no options there's one save under the home folder, which the options 
   })
 }
 
-fn link(target: Path, at: Path) {
-  main_host().run_function(() => file_details.make_symlink(target, at))
-}
-
-fn make_folders(folder: Path) { main_host().run_function(() => io.make_folders(folder)) }
-
 test "a link in the usual place resumes the save that it leads to, and saves there" with scenarios {
   scenarios.run(main.main, autostart: false, settings: ["HOME=/home/coach"], () => {
-    write_file(synced_save, old_save)
+    write_file(synced_save, seed_7_save)
     make_folders(usual_folder)
     target: Path = if each(true, false) { synced_save } else { "../../../Sync/career" }
     link(target, usual_save)
@@ -274,21 +308,14 @@ test "a link in the usual place resumes the save that it leads to, and saves the
   })
 }
 
-// Runs the game, and expects one line that names the usual save and gives this reason.
-fn expect_usual_refused(arguments: Str, reason: Str) {
-  game = start_command(arguments, has_terminal: true)
-  expect game.wait_for_exit(2s) == 1
-  expect game.terminal_output().lines() == ["shift: {usual_save}: {reason}"]
-}
-
 test "a save in a folder that can't be entered is refused, and resumes once it can be"
     with scenarios {
   scenarios.run(main.main, autostart: false, settings: ["HOME=/home/coach"], () => {
-    write_file(usual_save, old_save)
+    write_file(usual_save, seed_7_save)
     arguments = each("", "--save {usual_save}")
     folder: Path = if each(true, false) { usual_folder } else { "/home/coach" }
     chmod(folder, each(0o644, 0))
-    expect_usual_refused(arguments, "access is denied")
+    expect_refused(arguments, usual_save, "access is denied")
 
     chmod(folder, each(0o755, 0o555))
     expect squeeze(screen(open(arguments))).contains("Gophers 1 - 4 Elks 2nd period 4:37")
@@ -309,8 +336,8 @@ test "wherever links lead, the career that's there is resumed or the game is ref
   scenarios.run(main.main, autostart: false, settings: ["HOME=/home/coach"], () => {
     (end, is_folder_linked) = (each(LinkEnd.all), each(false, true))
     if end is not :no_folder { make_folders("/home/coach/Sync") }
-    if end is :intact { write_file(synced_save, old_save) }
-    if end is :damaged { write_file(synced_save, old_save[..40]) }
+    if end is :intact { write_file(synced_save, seed_7_save) }
+    if end is :damaged { write_file(synced_save, seed_7_save[..40]) }
     if end is :circle { link(usual_save, synced_save) }
 
     (target, name): (Path, Path) = if is_folder_linked {
@@ -334,12 +361,12 @@ test "wherever links lead, the career that's there is resumed or the game is ref
         expect not screen(open("")).contains("Not saved")
           and read_file_bytes(synced_save) is not none
       }
-      :damaged => expect_usual_refused("", "the save is damaged")
-      :circle => expect_usual_refused("", "the path or the operation is invalid")
+      :damaged => expect_refused("", usual_save, "the save is damaged")
+      :circle => expect_refused("", usual_save, "the path or the operation is invalid")
       :no_file | :no_folder => {
-        expect_usual_refused("", "a link to it leads nowhere")
+        expect_refused("", usual_save, "a link to it leads nowhere")
         if not is_folder_linked {
-          expect_usual_refused("--save {usual_save}", "a link to it leads nowhere")
+          expect_refused("--save {usual_save}", usual_save, "a link to it leads nowhere")
         }
 
         expect read_file_bytes(synced_save) is none
@@ -356,67 +383,35 @@ test "with no home folder, it plays and says that it isn't saved" with scenarios
   })
 }
 
-// Presses this card at every whistle and Enter on every other page, as far as the career page. If
-// `is_interrupted`, it quits and resumes before each of those.
-fn coach_career(first: HostProcess, card: Int, is_interrupted: Bool) -> HostProcess {
-  var game = first, display = Display {}
-  loop {
-    page = display.catch_up(game)
-    if is_interrupted {
-      quit_unasked(game)
-      (game, display) = (open("--save career"), Display {})
-      expect display.catch_up(game) == page
-    }
-
-    if page.contains("Your career is over") { return game }
-    type_keys(game, if page.contains("send a group out") { "{card} " } else { "\r" })
-    expect display.catch_up(game) != page
-  }
-}
-
-// Picks 1 at every whistle as far as the page that has `words`, and expects the warning throughout.
-fn coach_without_folder(game: HostProcess, words: Str) {
-  var display = Display {}
-  loop {
-    page = display.catch_up(game)
-    expect page.lines()[23].contains("Not saved: no folder")
-    if page.contains(words) { return }
-    type_keys(game, if page.contains("send a group out") { "1 " } else { "\r" })
-  }
-}
-
 test "with no home folder, it still says that nothing is saved after n" with scenarios {
   set_time_limit(120s)
   settings: List<Str> = each([], ["HOME="])
   scenarios.run(main.main, autostart: false, settings: settings, () => {
-    game = open("")
-    coach_without_folder(game, "The season is over")
+    var game = open("")
+    before = coach_until(edit game, "The season is over")
     expect press(game, "ny").contains("Year 1, Game 1 of 5")
-    coach_without_folder(game, "Your career is over")
+    after = coach_until(edit game, "Your career is over")
+    for page in before + after { expect page.lines()[23].contains("Not saved: no folder") }
     quit_when_asked(game)
   })
 }
 
-// The number that follows `words` on the screen.
-fn figure(game: HostProcess, words: Str) -> Int {
-  screen(game).cut_text(words).1?.words().first()?.to_int() else panic("there's no {words}")
-}
-
-test "quitting at every whistle and on every page gives the same career as one sitting"
+test "quitting at every whistle and on every page gives the same career as never quitting"
     with scenarios {
   set_time_limit(120s)
   scenarios.run(main.main, autostart: false, () => {
-    sitting = coach_career(open("--seed 2"), 1, false)
-    resumed = coach_career(open("--seed 2 --save career"), 1, true)
-    expect screen(resumed) == screen(sitting)
-    quit_unasked(sitting)
+    var straight = open("--seed 2"), resumed = open("--seed 2 --save career")
+    expect coach_until(edit straight, "Your career is over")
+      == coach_until(edit resumed, "Your career is over", is_interrupted: true)
+    quit_unasked(straight)
   })
 }
 
 test "the best total outlasts a worse career, and a restart" with scenarios {
   set_time_limit(120s)
   scenarios.run(main.main, autostart: false, () => {
-    first = coach_career(open("--seed 2 --save career"), 1, false)
+    var first = open("--seed 2 --save career")
+    _ = coach_until(edit first, "Your career is over")
     best = figure(first, "Your career:")
     expect squeeze(screen(first))
       .contains("1 Won 3, lost 2 and tied 0. 78 of 100 Asked back for next year")
@@ -428,16 +423,17 @@ test "the best total outlasts a worse career, and a restart" with scenarios {
     quit_unasked(first)
 
     // Always pressing 2 earns next to nothing for fairness.
-    second = open("--save career")
+    var second = open("--save career")
     expect screen(second) == bench
-    quit_unasked(coach_career(second, 2, false))
+    _ = coach_until(edit second, "Your career is over", card: 2)
+    quit_unasked(second)
     third = open("--save career")
     expect figure(third, "Your career:") < best and figure(third, "Best finished career") == best
   })
 }
 
 test "q saves a sitting that a full disk wouldn't take, though it isn't a pick" with scenarios {
-  scenarios.run(main.main, autostart: false, files: [("career", old_save)], () => {
+  scenarios.run(main.main, autostart: false, files: [("career", seed_7_save)], () => {
     game = open("--save career")
     set_disk_fault(:full)
     expect press(game, "l").contains("Not saved")
@@ -448,7 +444,7 @@ test "q saves a sitting that a full disk wouldn't take, though it isn't a pick" 
 }
 
 test "q saves what a full disk wouldn't take, and then doesn't ask" with scenarios {
-  scenarios.run(main.main, autostart: false, files: [("career", old_save)], () => {
+  scenarios.run(main.main, autostart: false, files: [("career", seed_7_save)], () => {
     game = open("--save career")
     set_disk_fault(:full)
     expect press(game, "2 ").contains("Not saved")
@@ -462,9 +458,10 @@ test "q saves what a full disk wouldn't take, and then doesn't ask" with scenari
 // Seed 2's career page after picking 1 throughout, with the disk full since year 3's first whistle.
 fn finish_on_full_disk() -> HostProcess {
   write_file("career", save.encode(first_whistle_of(3, 2)))
-  game = open("--seed 2 --save career")
+  var game = open("--seed 2 --save career")
   set_disk_fault(:full)
-  page = screen(coach_career(game, 1, false))
+  _ = coach_until(edit game, "Your career is over")
+  page = screen(game)
   expect page.contains("Your career: 200 of 300") and page.contains("Not saved")
   game
 }
