@@ -1,6 +1,11 @@
 // Going from year to year, and from one career to the next, by the keys and the screen.
 import ./coaches { Coach }
-import ./screens { at_bench }
+import ./screens { Screen, at_bench }
+
+fn who_quits(page: Screen) -> List<Text> {
+  rows = page.panel("Who leaves").rows.map(row => row.words())
+  rows.filter(row => row.contains("quits hockey")).map(row => Text(row.cut(' ').0))
+}
 
 test "Enter goes from the summary to who leaves, and on to a year whose growth is its own" {
   var coaching = at_bench(2)
@@ -15,6 +20,24 @@ test "Enter goes from the summary to who leaves, and on to a year whose growth i
   expect second.contains("year 2 of 3")
   expect second.text().lines().any(row => row.contains("│ Pip ") and row.count(" 37 → ") == 2)
   expect coaching.press("\r\r").contains("Year 3, Game 1 of 5")
+}
+
+test "a coach who always picks the second card loses nine children, newcomers among them" {
+  var coaching = at_bench(3)
+  _ = coaching.play_year(["2"; 5])
+  expect who_quits(coaching.press("\r\r")) == ["Wren", "Yuri", "Ines", "Pip"]
+  _ = coaching.press("\r")
+  _ = coaching.play_year(["2"; 5])
+  expect who_quits(coaching.press("\r\r")) == ["Theo", "Wade", "Yara", "Isla", "Priya"]
+  _ = coaching.press("\r")
+  _ = coaching.play_year(["2"; 5])
+
+  page = coaching.press("\r\r")
+  for year, points in [30, 15, 0] {
+    expect page.panel("Year by year").rows[1 + year].words().contains(". {points} of 100")
+  }
+
+  expect page.panel("Your career: 45 of 300").rows[0].words() == "Children who quit 9"
 }
 
 test "n asks before it gives up a career, which then doesn't count as the best" {

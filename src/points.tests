@@ -76,6 +76,19 @@ test "one game at 2:44 breaks the promise, however fair the rest of the season i
   season.expect_result(15, 44, "Thanks for volunteering")
 }
 
+test "time that's lost to mishaps breaks the promise too, and the child quits" {
+  var coaching = at_bench(3188)
+  lobby = coaching.play_year(["1"; 5])[0]
+  expect lobby.words().contains("Fairness 1 of 5")
+  expect lobby.contains("Your promise is broken: Dez played 1:30.")
+  summary = coaching.press("\r")
+  expect summary.contains("Your season: 63 of 100") and summary.contains("Thanks for volunteering")
+  expect coaching.press("\r")
+    .words()
+    .contains("Dez quits hockey: played 1:30 against the Elks Dara 10 10")
+  expect coaching.press("\r").panel("Your bench").rows[5].words().starts_with("Dara 10 10")
+}
+
 test "a coach who benches a child isn't Coach of the Year, even with 90 points" {
   season = season_of(35, [
     "23222222322233222222322",

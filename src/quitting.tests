@@ -46,3 +46,16 @@ test "q doesn't ask before a career's first pick, or from year 3's summary on" {
   _ = coaching.press("q")
   expect coaching.session.has_quit()
 }
+
+test "q still asks in year 3's last lobby, and stops asking on the summary that follows" {
+  var coaching = at_bench(2)
+  Coach.dutiful.play_up_to(3, edit coaching.app)
+  lobby = coaching.play_year(["1"; 5])[4]
+  expect lobby.words().contains("Year 3, Game 5 of 5 Gophers 6 - 6 Kings")
+  expect coaching.press("q").contains("Leave the rink?")
+  expect coaching.press("n") == lobby and not coaching.session.has_quit()
+
+  expect coaching.press("\r").contains("The season is over")
+  _ = coaching.press("q")
+  expect coaching.session.has_quit()
+}

@@ -84,6 +84,8 @@ fn link(target: Path, at: Path) {
   main_host().run_function(() => file_details.make_symlink(target, at))
 }
 
+fn remove(path: Path) { main_host().run_function(() => io.remove(path)) }
+
 fn make_folders(folder: Path) { main_host().run_function(() => io.make_folders(folder)) }
 
 fn after_eight_shifts() -> HostProcess {
@@ -245,6 +247,21 @@ test "in a folder that can't be written, it plays, says so, and asks after the f
   })
 }
 
+test "a read-only save resumes with no warning, and is left as it was" with scenarios {
+  scenarios.run(main.main, autostart: false, files: [("career", seed_7_save)], () => {
+    chmod("career", 0o444)
+    game = open("--save career")
+    expect squeeze(screen(game)).contains("Gophers 1 - 4 Elks 2nd period 4:37")
+    expect not screen(game).contains("Not saved")
+
+    whistle = press(game, "2 ")
+    expect squeeze(whistle).contains("Gophers 2 - 4 Elks 2nd period 4:10")
+    expect whistle.lines()[23].contains("Not saved: can't write")
+    quit_when_asked(game)
+    expect read_file_bytes("career") == seed_7_save
+  })
+}
+
 test "while the disk is full the last good save survives, and then saving picks up again"
     with scenarios {
   scenarios.run(main.main, autostart: false, () => {
@@ -383,6 +400,17 @@ test "with no home folder, it plays and says that it isn't saved" with scenarios
   })
 }
 
+test "with no home folder, q doesn't ask about a child who was sat down before any pick"
+    with scenarios {
+  scenarios.run(main.main, autostart: false, () => {
+    game = open("")
+    rows = press(game, "m").lines()
+    expect rows.any(row => row.contains("Maya") and row.contains("(sitting)"))
+    expect rows[23].contains("Not saved: no folder")
+    quit_unasked(game)
+  })
+}
+
 test "with no home folder, it still says that nothing is saved after n" with scenarios {
   set_time_limit(120s)
   settings: List<Str> = each([], ["HOME="])
@@ -429,6 +457,28 @@ test "the best total outlasts a worse career, and a restart" with scenarios {
     quit_unasked(second)
     third = open("--save career")
     expect figure(third, "Your career:") < best and figure(third, "Best finished career") == best
+  })
+}
+
+test "a new career takes the save, so the old --seed is refused" with scenarios {
+  set_time_limit(120s)
+  scenarios.run(main.main, autostart: false, () => {
+    var game = open("--seed 2 --save career")
+    _ = coach_until(edit game, "The season is over")
+    summary = screen(game)
+    for (keys, words) in [("n", "Start a new career?"), ("? ", "Y O U R   C A R E E R")] {
+      expect press(game, keys).contains(words)
+      expect press(game, "\x1b") == summary
+    }
+
+    bench = press(game, "ny")
+    expect bench.contains("Year 1, Game 1 of 5")
+    quit_unasked(game)
+
+    seed = save.decode(read_file_bytes("career") else panic("it was saved")).seed
+    reason = "its career has seed {seed}, which doesn't match --seed"
+    expect_refused("--seed 2 --save career", "career", reason)
+    expect screen(open("--save career")) == bench
   })
 }
 
@@ -499,5 +549,25 @@ test "q doesn't overwrite a save that something else has changed" with scenarios
     expect press(game, "2 ").contains("Not saved: file changed")
     quit_when_asked(game)
     expect read_file_bytes("career") == "eggs\n".bytes
+  })
+}
+
+test "q doesn't notice that a save which last succeeded has been removed" with scenarios {
+  scenarios.run(main.main, autostart: false, files: [("career", seed_7_save)], () => {
+    game = open("--save career")
+    remove("career")
+    quit_unasked(game)
+    expect read_file_bytes("career") is none
+  })
+}
+
+test "the next pick writes a removed save again, with no warning" with scenarios {
+  scenarios.run(main.main, autostart: false, files: [("career", seed_7_save)], () => {
+    game = open("--save career")
+    remove("career")
+    type_keys(game, "2 ")
+    quit_unasked(game)
+    expect not game.terminal_output().contains("Not saved")
+    expect squeeze(screen(open("--save career"))).contains("Gophers 2 - 4 Elks 2nd period 4:10")
   })
 }

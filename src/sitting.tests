@@ -124,6 +124,22 @@ test "a child who's alone in having played least can't sit until they've had a t
   expect sitters(coaching.press(" ")) == ["Yuri"]
 }
 
+test "a child who has played most today can't sit while they've played least this season" {
+  var coaching = at_bench(2)
+  _ = coaching.play_game("1")
+  var before = coaching.press("\r")
+  while coaching.game().team.seconds_today < 900 - 160 { before = coaching.press("1 ") }
+  expect before.contains("Game 2 of 5") and before.contains("3rd period  2:40")
+  expect sitters(coaching.press("o")) == ["Owen"]
+
+  asked = coaching.press("m")
+  expect bench_row(asked, 0).ends_with("5:57 12:16 (can't sit)") and sitters(asked).is_empty()
+  expect coaching.game().team.children[1..]
+    .all(other => other.seconds_today < 5 * 60 + 57 and other.seconds_this_season > 12 * 60 + 16)
+  expect cards(asked) == cards(before)
+  expect coaching.press("m") == before
+}
+
 test "the initial of a child who's away does nothing, and nor does one that's nobody's" {
   var coaching = after_shifts_of_2(9)
   before = coaching.press(each("", "m"))
