@@ -198,7 +198,8 @@ are already saved. save.tests and saving.tests keep old saves to catch that.
 | rivals, strength, play | The opponents, how good a line is, and the puck |
 | game, season, scoring | One game, five of them, and the points and the verdict |
 | departures, career | Who leaves after a year, and three years with the moves that made them |
-| save, save_file, saving | A save's bytes, its file and lock, and when it's written |
+| save, save_file | A save's bytes, and its file and lock |
+| save_status, saving | Whether the career is saved, and writing it when it's due |
 | app, view, main | The interface's state, its keys, and the terminal |
 | look, the `_view` files | Shared styles, and each part of the screen |
 | commentary, parents | The play-by-play, and what's said in the lobby |

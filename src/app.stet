@@ -3,6 +3,7 @@ import system { FsError }
 import ./career { Career }
 import ./game { Choice, has_finished_shift }
 import ./roster { ChildId }
+import ./save_status { SaveStatus, Storage }
 import ./team { Line }
 
 pub type HelpPage = rules | careers
@@ -16,23 +17,26 @@ pub type App {
   pub is_help_open: Bool = true,
   pub help_page: HelpPage = :rules,
   pub question: Question? = none,
-  pub readonly has_unsaved_picks: Bool = false,
-  // Whether the career has moved on since the last attempt to save it, and why that one failed.
-  pub readonly is_save_due: Bool = false,
-  pub readonly save_failure: FsError? = none,
+  pub readonly save_status: SaveStatus,
   // The children who are shown on the rink. They stay for a moment after the whistle.
   pub on_rink: Line? = none,
 }
   // Only an attempt to save can take the warning away.
-  claim every method except [record_save] { @save_failure == old @save_failure }
-  // Nor does anything else forget a pick that couldn't be saved.
+  claim every method except [record_save] { @save_status.storage == (old @save_status).storage }
+  // Nor does anything else forget a pick that should have been saved.
   claim every method except [record_save] {
-    if old @has_unsaved_picks and @save_failure is not none { @has_unsaved_picks }
+    if (old @save_status).has_unsaved_picks and @save_status.storage is not :not_wanted {
+      @save_status.has_unsaved_picks
+    }
   }
 
-pub fn App.new(seed: Int) -> App { App { career: Career.new(seed) } }
+pub fn App.new(seed: Int, storage: Storage) -> App {
+  App { career: Career.new(seed), save_status: SaveStatus.new(storage) }
+}
 
-pub fn App.resume(take career: Career) -> App { App { career } }
+pub fn App.resume(take career: Career) -> App {
+  App { career, save_status: SaveStatus.new(:file(none)) }
+}
 
 pub fn App.pick(edit self, choice: Choice) {
   // The five who are shown on the rink are the five who were picked, and who'll get the time.
@@ -44,8 +48,7 @@ pub fn App.pick(edit self, choice: Choice) {
   @career.pick(choice)
   :playing(line) = @career.season.game.phase else panic("a pick starts a shift")
   @on_rink = line
-  @has_unsaved_picks = true
-  @is_save_due = true
+  @save_status.record_pick()
 }
 
 // Sits this child down, or brings them back. It does nothing if they're away with a mishap.
@@ -60,7 +63,7 @@ pub fn App.toggle_sitting(edit self, id: ChildId) {
   game = @career.season.game
   if game.absences.mishap_of(id) is not none { return }
   @career.sit(if game.asked_to_sit == id { game.away_sitter } else { id })
-  @is_save_due = true
+  @save_status.record_change()
 }
 
 pub fn App.skip_to_whistle(edit self) {
@@ -72,35 +75,17 @@ pub fn App.skip_to_whistle(edit self) {
 
 pub fn App.go_on(edit self) {
   @career.go_on()
-  @is_save_due = true
+  @save_status.record_change()
 }
 
 pub fn App.start_new_career(edit self) {
-  self = App {
-    career: Career.new(random_seed(), @career.best()),
-    is_help_open: false,
-    // With --seed alone, the last career was never going to be kept.
-    has_unsaved_picks: @has_unsaved_picks and @save_failure is not none,
-    is_save_due: true,
-    save_failure: @save_failure,
-  }
+  career = Career.new(random_seed(), @career.best())
+  self = App { career, is_help_open: false, save_status: @save_status }
+  @save_status.record_new_career()
 }
 
-pub fn App.record_save(edit self, failure: FsError?) {
-  @is_save_due = false
-  @save_failure = failure
-  if failure is none { @has_unsaved_picks = false }
-}
+pub fn App.record_save(edit self, failure: FsError?) { @save_status.record_attempt(failure) }
 
-// A save that failed is tried again first. The question only stands if picks would still be lost.
-pub fn App.ask_to_quit(edit self) {
-  @question = :quit
-  if @save_failure is not none { @is_save_due = true }
-}
-
-// With --seed alone no save fails, and a finished career has nothing left to lose.
-pub fn App.would_lose_picks(self) -> Bool {
-  @has_unsaved_picks and (@save_failure is not none or not @career.is_finished())
-}
+pub fn App.would_lose_picks(self) -> Bool { @save_status.would_lose_picks(@career.is_finished()) }
 
 pub fn random_seed() -> Int { Random.below(1_000_000_000) }

@@ -45,9 +45,9 @@ fn Coaching.take_step(edit self, step: Step) -> Bool {
 // given the step, and whether a pick has been made since the career was last on the disk.
 fn follow(seed: Int, year: Year, has_home: Bool, check: fn(Coaching, Step, Bool)) {
   var file = SaveFile.new("career"), rng = random.new(seed)
-  var app = if has_home { saving.start(edit file, seed) } else { App.new(seed) }
+  var app = if has_home { saving.start(edit file, seed) } else { App.new(seed, :no_home) }
   app.career = first_whistle_of(year, seed)
-  if has_home { file.write(app.career) } else { app.record_save(:missing) }
+  if has_home { file.write(app.career) }
 
   var coaching = Coaching { app, file: if has_home { file } else { none } }
   var is_pick_at_risk = false

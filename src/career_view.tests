@@ -34,7 +34,7 @@ test "the career page has each year, the total, how many quit and the seed" (
   coach: Coach,
 ) {
   set_time_limit(120s)
-  var years = List<Stopwatch>(), quit = 0, last = App.new(seed)
+  var years = List<Stopwatch>(), quit = 0, last = App.new(seed, :not_wanted)
   for year in 1..=3 {
     follow_season(coach, seed, year, (scene, app, stopwatch) => {
       if scene is not :summary { return }

@@ -95,7 +95,7 @@ pub fn Coach.finish_career(self, edit app: App) {
 
 // A career that has had the first card until this year.
 pub fn first_whistle_of(year: Year, seed: Int) -> Career {
-  var app = App.new(seed)
+  var app = App.new(seed, :not_wanted)
   Coach.dutiful.play_up_to(year, edit app)
   app.career
 }

@@ -33,7 +33,6 @@ fn run_on_screen(edit app: App) -> ui.Ending {
   (ending, received) = terminal.full_screen(time_to_stop, screen => with ScreenIo = screen.io() {
     ui.run(edit app, (edit draft, edit provider) => with ui.View = edit provider {
       view.show(edit draft)
-      saving.save_if_due(edit draft)
     })
   })
 
@@ -49,12 +48,11 @@ pub fn main() -> u8 {
     saving.start(edit kept, options.seed) catch why {
       return io.report(1, "shift: {kept.path}: {system.unquoted_line("{why}")}")
     }
+  } else if options.seed is some(seed) {
+    App.new(seed, :not_wanted)
   } else {
-    App.new(options.seed else random_seed())
+    App.new(random_seed(), :no_home)
   }
-
-  // The usual save was wanted, but there's no home folder to keep it in.
-  if file is none and options.seed is none { app.record_save(:missing) }
 
   ending = with Lender = Shelf { file } { run_on_screen(edit app) } catch e {
     return io.report(1, "shift: can't use the terminal: {e}")

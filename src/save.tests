@@ -96,7 +96,7 @@ test "a shopping list isn't a save" {
 }
 
 test "moves that can't be made are refused, even with the right checksum" {
-  var app = App.new(2)
+  var app = App.new(2, :not_wanted)
   Coach.dutiful.finish_career(edit app)
   app.go_on()
   over = app.career.moves

@@ -8,7 +8,7 @@ import ./save_file { SaveFile }
 import ./saving { Lender, Shelf }
 import ./view
 
-// The view and the saving as main joins them.
+// A run of the game, with the file that it saves to if it has one.
 pub data Coaching {
   app: App,
   file: SaveFile? = none,
@@ -16,7 +16,7 @@ pub data Coaching {
 }
 
 // A new career that has just opened on the help, as with --seed alone.
-pub fn at_help(seed: Int) -> Coaching { Coaching { app: App.new(seed) } }
+pub fn at_help(seed: Int) -> Coaching { Coaching { app: App.new(seed, :not_wanted) } }
 
 // The same, with the help closed.
 pub fn at_bench(seed: Int) -> Coaching {
@@ -30,10 +30,8 @@ pub fn Coaching.game(self) -> read Game { @app.career.season.game }
 // Handles any keys that were sent and any time that has passed, and draws the screen.
 pub fn Coaching.screen(edit self) -> Screen {
   with Lender = Shelf { file: @file.take() } {
-    frame = @session.render((edit provider) => with ui.View = edit provider {
-      view.show(edit @app)
-      saving.save_if_due(edit @app)
-    })
+    frame =
+      @session.render((edit provider) => with ui.View = edit provider { view.show(edit @app) })
 
     @file = Lender.lend()
     Screen { rows: frame.runs().map(runs => Row { cells: runs.flat_map(cells_of) }) }

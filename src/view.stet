@@ -1,5 +1,4 @@
 // Which screen is shown, and what each key does.
-import system { FsError }
 import extra/term_ui as ui
 import extra/tui { Run }
 import ./app { App }
@@ -14,6 +13,8 @@ import ./offers_view
 import ./report_view
 import ./rink_view
 import ./roster
+import ./save_status { Storage }
+import ./saving
 import ./summary_view
 import ./team { Line }
 
@@ -34,14 +35,16 @@ pub fn show(edit app: App) {
     }
   })
 
-  if ui.is_pressed(:char('q')) { app.ask_to_quit() }
+  if ui.is_pressed(:char('q')) { quit_or_ask(edit app) }
 
   match app.question {
-    // Any save that's due follows this pass, so if it works, the question is never painted.
-    some(:quit) => if app.would_lose_picks() { confirm_quit(edit app) } else { ui.quit() }
+    some(:quit) => confirm_quit(edit app)
     some(:new_career) => confirm_new_career(edit app)
     none => {}
   }
+
+  // This ends every pass, so a pick is saved before any of its shift is drawn.
+  saving.save_if_due(edit app)
 }
 
 fn current_screen(edit app: App) {
@@ -54,6 +57,11 @@ fn current_screen(edit app: App) {
   }
 
   if ui.is_pressed(:char('?')) { app.is_help_open = true }
+}
+
+fn quit_or_ask(edit app: App) {
+  saving.retry_if_failed(edit app)
+  if app.would_lose_picks() { app.question = :quit } else { ui.quit() }
 }
 
 fn confirm_quit(edit app: App) {
@@ -183,18 +191,20 @@ fn keys(app: App, own: [(Str, Str)]) { bottom_row(app, own + [("?", "help"), ("q
 fn bottom_row(app: App, hints: [(Str, Str)]) {
   ui.row(() => {
     look.row(key_hints(hints))
-    if app.save_failure is some(reason) {
-      ui.label("Not saved: {in_brief(reason)} ", style: look.bad, align: :right, width: :fill)
+    if why_not_saved(app.save_status.storage) is some(reason) {
+      ui.label("Not saved: {reason} ", style: look.bad, align: :right, width: :fill)
     }
   })
 }
 
-table in_brief(reason: FsError) -> Str {
-  :full                   => "disk is full"
-  :missing or :not_folder => "no folder"
-  :busy                   => "file in use"
-  :changed                => "file changed"
-  else                    => "can't write"
+table why_not_saved(storage: Storage) -> Str? {
+  :file(none) or :not_wanted          => none
+  :no_home                            => "no folder"
+  :file(some(:missing | :not_folder)) => "no folder"
+  :file(some(:full))                  => "disk is full"
+  :file(some(:busy))                  => "file in use"
+  :file(some(:changed))               => "file changed"
+  :file(some(_))                      => "can't write"
 }
 
 fn key_hints(hints: [(Str, Str)]) -> List<Run> {

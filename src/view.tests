@@ -2,7 +2,7 @@
 import random
 import ./coaches { Coach }
 import ./roster { Year }
-import ./screens { at_bench, at_help, text_of }
+import ./screens { Coaching, at_bench, at_help, text_of }
 
 test "a whistle shows the children, the opponents and three groups" {
   var coaching = at_bench(1)
@@ -104,9 +104,15 @@ test "the last report and the summary fit, however the season was coached" (
 }
 
 test "every page has room to say that saving has failed, and why" {
-  var coaching = at_help(1)
-  reason = each(FsError.full, :missing, :busy, :changed, :denied)
-  coaching.app.record_save(reason)
+  (storage, reason) = each(
+    (Storage.no_home, "no folder"),
+    (:file(:missing), "no folder"),
+    (:file(:full), "disk is full"),
+    (:file(:busy), "file in use"),
+    (:file(:changed), "file changed"),
+    (:file(:denied), "can't write"),
+  )
+  var coaching = Coaching { app: App.new(1, storage) }
   var pages = ["", " ", "\r", "1"].map(keys => coaching.press(keys))
   coaching.app.skip_to_whistle()
   while coaching.app.career.page is not :career {
@@ -117,7 +123,7 @@ test "every page has room to say that saving has failed, and why" {
   }
 
   for page in pages + [coaching.screen()] {
-    expect page.bottom_row().ends_with("q quit Not saved: {in_brief(reason)}")
+    expect page.bottom_row().ends_with("q quit Not saved: {reason}")
   }
 }
 
