@@ -2,7 +2,7 @@
 import random { Rng }
 import ./friends { Friendships }
 import ./mishaps { Absences, Mishap }
-import ./offers { Offer }
+import ./offers { Hunches, Offer }
 import ./play { Call, Puck }
 import ./rivals { Rival, Unit }
 import ./roster { ChildId, team_size }
@@ -54,8 +54,8 @@ pub type Game {
   pub readonly shift_seconds: Size = 0,
   pub readonly events: List<Event> = [],
   rng: Rng,
-  // `rng` as it was before this whistle's offers, so that making them again brings no new luck.
-  offers_rng: Rng,
+  // The latest whistle's. They're kept so that making the offers again brings no new luck.
+  hunches: Hunches,
 }
   claim if @phase is :choosing(three) { offers.are_fair(three, @team, @absences.available()) }
   // The second group defends only when the Gophers are ahead, and so attacks in a tie.
@@ -96,11 +96,11 @@ pub fn Game.new(
 
   team.start_game()
   absences = Absences.new()
-  offers_rng = copy rng
-  phase = Phase.choosing(offers.make(team, friendships, absences.available(), false, edit rng))
+  hunches = Hunches.draw(edit rng)
+  phase = Phase.choosing(offers.make(team, friendships, absences.available(), false, hunches))
   unit = rivals.next_unit(none, edit rng)
   puck = play.face_off(edit rng)
-  Game { rival, team, friendships, absences, phase, unit, puck, rng, offers_rng }
+  Game { rival, team, friendships, absences, phase, unit, puck, rng, hunches }
 }
 
 // Starts the following week's game, with the same children and friendships.
@@ -121,7 +121,7 @@ pub fn Game.sit(edit self, id: ChildId?) {
   // Nothing else changes: not the clock, the score, the opponents, the mishaps or the luck to come.
   claim identical(self, Game { ..old self, phase: @phase, asked_to_sit: id, sitting: @sitting })
 
-  _ = @make_offers(id)
+  @make_offers(id)
 }
 
 // Trying another child first makes no difference.
@@ -285,12 +285,11 @@ fn Game.change_lines(edit self) {
   is_sitter_away = @asked_to_sit is some(id) and @absences.mishap_of(id) is not none
   @away_sitter = if is_sitter_away { @asked_to_sit } else { none }
   @unit = rivals.next_unit(@unit, edit @rng)
-  @offers_rng = @rng
-  @rng = @make_offers(@asked_to_sit)
+  @hunches = Hunches.draw(edit @rng)
+  @make_offers(@asked_to_sit)
 }
 
-// Returns the generator as the offers leave it, which is the same whoever sits.
-fn Game.make_offers(edit self, asked_to_sit: ChildId?) -> Rng {
+fn Game.make_offers(edit self, asked_to_sit: ChildId?) {
   proved require @phase is not :over
 
   available = @absences.available()
@@ -301,13 +300,11 @@ fn Game.make_offers(edit self, asked_to_sit: ChildId?) -> Rng {
     none
   }
 
-  var rng = copy @offers_rng
   candidates = available.filter(id => id != @sitting)
 
   // Only one child sits, so at least seven are left.
   proof pigeonhole(available, id => id, candidates + [@sitting else 0])
 
   is_leading = @goals_for > @goals_against
-  @phase = :choosing(offers.make(@team, @friendships, candidates, is_leading, edit rng))
-  rng
+  @phase = :choosing(offers.make(@team, @friendships, candidates, is_leading, @hunches))
 }

@@ -295,7 +295,7 @@ fn expect_same_play(a: Game, b: Game) {
   expect a.team == b.team and a.friendships == b.friendships and a.absences == b.absences
   expect a.goals_for == b.goals_for and a.goals_against == b.goals_against
   expect a.unit == b.unit and a.puck == b.puck and a.events == b.events
-  expect a.rng.stand_in() == b.rng.stand_in()
+  expect a.rng.stand_in() == b.rng.stand_in() and a.hunches == b.hunches
 }
 
 test "sitting changes only the cards, which depend on who sits and not on who was tried" (

@@ -15,12 +15,27 @@ pub table Plan | title: Str {
 
 pub data Offer { plan: Plan, line: Line }
 
+type Hunch = Int where 0 <= it < 100
+
+// All of the luck in a whistle's offers: a hunch about each child, for each of the three groups.
+// Without these, the same few groups would come up all season.
+pub type Hunches { by_group: [[Hunch; team_size]; 3] }
+
+pub fn Hunches.draw(edit rng: Rng) -> Hunches {
+  var by_group: [[Hunch; team_size]; 3] = [[0; team_size]; 3]
+  for edit group in by_group {
+    for edit hunch in group { hunch = rng.below(100) }
+  }
+
+  Hunches { by_group }
+}
+
 pub fn make(
   team: Team,
   friendships: Friendships,
   available: [ChildId],
   is_leading: Bool,
-  edit rng: Rng,
+  hunches: Hunches,
 ) -> [Offer; 3] {
   proved require are_enough(available)
   claim are_fair(result, team, available)
@@ -40,9 +55,10 @@ pub fn make(
   )
 
   bench = Bench { team, friendships, available }
-  first = bench.fill(:owed, most_owed, [], edit rng)
-  second = bench.fill(if is_leading { :defend } else { :attack }, [], [first.line], edit rng)
-  third = bench.fill(:pals, bench.best_pals(), [first.line, second.line], edit rng)
+  first = bench.fill(:owed, most_owed, [], hunches.by_group[0])
+  plan: Plan = if is_leading { :defend } else { :attack }
+  second = bench.fill(plan, [], [first.line], hunches.by_group[1])
+  third = bench.fill(:pals, bench.best_pals(), [first.line, second.line], hunches.by_group[2])
   [first, second, third]
 }
 
@@ -120,16 +136,19 @@ fn Bench.best_pals(self) -> List<ChildId> {
 
 // Adds the children who best suit the plan to `chosen`, one at a time, until there are five. It
 // passes over a child who would complete one of the lines that are `taken`.
-fn Bench.fill(self, plan: Plan, chosen: [ChildId], taken: [Line], edit rng: Rng) -> Offer {
+fn Bench.fill(
+  self,
+  plan: Plan,
+  chosen: [ChildId],
+  taken: [Line],
+  hunches: [Hunch; team_size],
+) -> Offer {
   proved require chosen.size < line_size and are_distinct(chosen)
   proved require are_enough(@available) and taken.size <= 2
   claim result.plan == plan
   claim every id in chosen { result.line.has(id) }
   claim every id in result.line { chosen.has(id) or @available.has(id) }
   claim every other in taken { differ(other, result.line) }
-
-  // Without these, the same few groups would come up all season.
-  hunches = List.filled_by(team_size, _ => rng.below(100))
 
   var line = copy chosen
   while line.size < line_size {

@@ -3,7 +3,7 @@ import ./coaches { play_shift }
 fn offers_for(team: Team, available: [ChildId], is_leading: Bool, seed: Int) -> [Offer; 3] {
   var rng = random.new(seed)
   friendships = Friendships.new(edit rng)
-  make(team, friendships, available, is_leading, edit rng)
+  make(team, friendships, available, is_leading, Hunches.draw(edit rng))
 }
 
 test "the child with the least ice time is offered, even straight off the ice" (seed: Int) {
@@ -98,7 +98,7 @@ test "a group that holds the lead defends better, and one that goes for a goal a
 test "the pals include a pair of friends" (seed: Int) {
   var rng = random.new(seed)
   friendships = Friendships.new(edit rng)
-  pals = make(Team.new(), friendships, roster.ids(), false, edit rng)[2]
+  pals = make(Team.new(), friendships, roster.ids(), false, Hunches.draw(edit rng))[2]
   expect friendships.count_pairs_in(pals.line) >= 1
 }
 
@@ -108,7 +108,7 @@ test "the pals include a pair of friends, whoever has played and whoever is away
   for _ in 0..3 {
     play_shift(edit team, Line(rng.sample(roster.ids(), 5)), rng.between(1, 300))
     available = rng.sample(roster.ids(), rng.between(8, 11))
-    pals = make(team, friendships, available, false, edit rng)[2].line
+    pals = make(team, friendships, available, false, Hunches.draw(edit rng))[2].line
     expect pals.any(id => friendships.of(id).any(friend => pals.has(friend)))
   }
 }
@@ -118,6 +118,6 @@ test "the pals include a pair of friends when one of every pair is worn out" {
   friendships = Friendships.new(edit rng)
   one_of_each = roster.ids().filter(id => friendships.of(id).any(friend => friend > id))
   play_shift(edit team, Line(one_of_each), 600)
-  pals = make(team, friendships, roster.ids(), false, edit rng)[2]
+  pals = make(team, friendships, roster.ids(), false, Hunches.draw(edit rng))[2]
   expect friendships.count_pairs_in(pals.line) >= 1
 }
