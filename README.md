@@ -194,7 +194,7 @@ are already saved. save.tests and saving.tests keep old saves to catch that.
 |-|-|
 | child, roster, team | Tiredness and growth, the children's names, and the record of ice time |
 | friends, mishaps | Who is friends with whom, and who can't go on |
-| offers | The three groups at a whistle |
+| offers, sitting | The three groups at a whistle, and the child who's kept out of them |
 | rivals, strength, play | The opponents, how good a line is, and the puck |
 | game, season, scoring | One game, five of them, and the points and the verdict |
 | departures, career | Who leaves after a year, and three years with the moves that made them |

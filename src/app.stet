@@ -55,14 +55,14 @@ pub fn App.pick(edit self, choice: Choice) {
 pub fn App.toggle_sitting(edit self, id: ChildId) {
   // However many are tried, bringing the last one back returns to the sitter who's away, if any.
   spec was = (old @career).season.game
-  claim @career.season.game.away_sitter == was.away_sitter
-  claim if was.asked_to_sit == id and was.absences.mishap_of(id) is none {
-    @career.season.game.asked_to_sit == was.away_sitter
+  claim @career.season.game.sitting.fallback == was.sitting.fallback
+  claim if was.sitting.asked() == id and was.absences.mishap_of(id) is none {
+    @career.season.game.sitting.asked() == was.sitting.fallback
   }
 
   game = @career.season.game
-  if game.absences.mishap_of(id) is not none { return }
-  @career.sit(if game.asked_to_sit == id { game.away_sitter } else { id })
+  :ask(asked) = game.sitting.effect_of_initial(id, game.absences) else return
+  @career.sit(asked)
   @save_status.record_change()
 }
 

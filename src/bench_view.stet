@@ -38,12 +38,11 @@ pub fn children(game: Game) {
 fn child_row(game: Game, id: ChildId) -> List<Run> {
   child = game.team.children[id]
   skills = child.skills()
-  mishap = game.absences.mishap_of(id)
   is_least = has_played_least(game, id)
   is_on_ice = game.phase is :playing(line) and line.has(id)
   name_style = if is_on_ice {
     look.accent
-  } else if mishap is none and game.sitting != id {
+  } else if game.absences.mishap_of(id) is none and game.sitting.child() != id {
     look.plain
   } else {
     look.faint
@@ -57,21 +56,21 @@ fn child_row(game: Game, id: ChildId) -> List<Run> {
   runs.push(run(" "))
   runs.push(look.time_today(child, game.team.seconds_today))
   runs.push(run("{look.clock(child.seconds_this_season).pad_start(7)} "))
-  runs.push(
-    if mishap is some(reason) {
-      run("({reason.label})", look.bad)
-    } else if game.sitting == id {
-      run("(sitting)", look.strong)
-    } else if game.asked_to_sit == id {
-      run("(can't sit)", look.worrying)
-    } else {
-      run(
-        game.friendships.of(id).map(friend => game.team.children[friend].name).join(" "),
-        look.friendly,
-      )
-    }
-  )
+  runs.push(note(game, id))
   runs
+}
+
+// The end of a child's row, which has their friends if there's nothing else to say.
+fn note(game: Game, id: ChildId) -> Run {
+  match (game.absences.mishap_of(id), game.sitting.request) {
+    (some(mishap), _) => run("({mishap.label})", look.bad)
+    (none, :granted(asked)) if asked == id => run("(sitting)", look.strong)
+    (none, :refused(asked)) if asked == id => run("(can't sit)", look.worrying)
+    else => {
+      friends = game.friendships.of(id).map(friend => game.team.children[friend].name)
+      run(friends.join(" "), look.friendly)
+    }
+  }
 }
 
 // Before anyone has played, nobody is behind.

@@ -6,6 +6,7 @@ import ./offers { Hunches, Offer }
 import ./play { Call, Puck }
 import ./rivals { Rival, Unit }
 import ./roster { ChildId, team_size }
+import ./sitting { Sitting }
 import ./strength { Strength }
 import ./team { Line, Team, has_had_a_week_off, has_played_a_second, has_played_shift, has_rested }
 
@@ -38,13 +39,7 @@ pub type Game {
   pub readonly friendships: Friendships,
   pub readonly absences: Absences,
   pub readonly phase: Phase,
-  // The child whom the coach wants to sit down. They're `sitting` too, unless the first group
-  // couldn't do without them at the latest whistle.
-  pub readonly asked_to_sit: ChildId? = none,
-  pub readonly sitting: ChildId? = none,
-  // Who was asked to sit as the latest whistle blew, if they're away with a mishap. Their initial
-  // does nothing, so they sit again when a child who took their place is brought back.
-  pub readonly away_sitter: ChildId? = none,
+  pub readonly sitting: Sitting = Sitting {},
   // The opponents who are on the ice, or coming out.
   pub readonly unit: Unit,
   pub readonly puck: Puck,
@@ -63,18 +58,18 @@ pub type Game {
     three[1].plan == if @goals_for > @goals_against { :defend } else { :attack }
   }
   claim if @phase is :choosing(three) {
-    offers.has_pals(three[2].line, @friendships, @absences.available().filter(id => id != @sitting))
+    others = @absences.available().filter(id => id != @sitting.child())
+    offers.has_pals(three[2].line, @friendships, others)
   }
-  // A sitting child is on no card, and isn't on the ice.
-  claim if @sitting is some(id) and @phase is :choosing(three) {
+  // A child who's sitting, or would be but for a mishap, is on no card, and isn't on the ice.
+  claim if @sitting.request is :granted(id) | :away(id) and @phase is :choosing(three) {
     every offer in three { not offer.line.has(id) }
   }
-  claim if @sitting is some(id) and @phase is :playing(line) { not line.has(id) }
-  // Nobody sits unasked, and only having played least keeps a child from it.
-  claim @sitting is none or @sitting == @asked_to_sit
-  claim if @asked_to_sit is some(id) and @phase is :choosing(_) {
-    (@sitting is none) == offers.has_played_least_alone(id, @team, @absences.available())
+  claim if @sitting.request is :granted(id) | :away(id) and @phase is :playing(line) {
+    not line.has(id)
   }
+  // Only a mishap, or having played least, keeps the child who's asked from sitting.
+  claim if @phase is :choosing(_) { @sitting.is_settled(@team, @absences) }
   claim @team.seconds_today <= game_seconds
   claim (@phase is :over) == (@team.seconds_today == game_seconds)
 
@@ -86,8 +81,7 @@ pub fn Game.new(
 ) -> Game {
   claim never panics  // So there are always three groups for the opening faceoff.
   claim result.phase is :choosing(_) and result.goals_for == 0 and result.goals_against == 0
-  claim result.friendships == old friendships and result.asked_to_sit is none
-  claim result.away_sitter is none
+  claim result.friendships == old friendships and result.sitting == Sitting {}
   claim every id in 0..team_size {
     result.team.children[id].skills() == (old team).children[id].skills()
   }
@@ -107,7 +101,7 @@ pub fn Game.new(
 pub fn Game.next(self, rival: Rival) -> Game {
   claim result.phase is :choosing(_) and result.goals_for == 0 and result.goals_against == 0
   claim result.friendships == @friendships and has_had_a_week_off(@team, result.team)
-  claim result.asked_to_sit is none
+  claim result.sitting == Sitting {}
 
   Game.new(rival, copy @team, copy @friendships, @rng)
 }
@@ -116,12 +110,13 @@ pub fn Game.next(self, rival: Rival) -> Game {
 pub fn Game.sit(edit self, id: ChildId?) {
   require @phase is :choosing(_)
   claim never panics  // So there are always three groups, whoever is away and whoever sits.
-  claim @phase is :choosing(_) and @asked_to_sit == id
+  claim @phase is :choosing(_) and @sitting.asked() == id
+  claim @sitting.fallback == (old @sitting).fallback
 
   // Nothing else changes: not the clock, the score, the opponents, the mishaps or the luck to come.
-  claim identical(self, Game { ..old self, phase: @phase, asked_to_sit: id, sitting: @sitting })
+  claim identical(self, Game { ..old self, phase: @phase, sitting: @sitting })
 
-  @make_offers(id)
+  @make_offers(@sitting.asking(id, @team, @absences))
 }
 
 // Trying another child first makes no difference.
@@ -142,7 +137,7 @@ pub fn Game.pick(edit self, choice: Choice) {
   require @phase is :choosing(_)
   claim old @phase is :choosing(three) and @phase == :playing(three[choice].line)
   claim @team == old @team and @shift_seconds == 0
-  claim @asked_to_sit == old @asked_to_sit and @sitting == old @sitting
+  claim @sitting == old @sitting
 
   :choosing(three) = @phase else panic("it isn't a whistle")
   @phase = :playing(copy three[choice].line)
@@ -166,13 +161,16 @@ pub fn Game.play_second(edit self) {
   claim @team.seconds_today == old @team.seconds_today + 1
 
   // A sitting child only rests, and is still asked to sit at the next whistle.
-  claim if old @sitting is some(id) { has_rested(old @team.children[id], @team.children[id]) }
-  claim @asked_to_sit == old @asked_to_sit
+  claim if (old @sitting).child() is some(id) {
+    has_rested(old @team.children[id], @team.children[id])
+  }
+
+  claim @sitting.asked() == (old @sitting).asked()
   claim if @phase is :choosing(_) {
-    if @asked_to_sit is some(id) and @absences.mishap_of(id) is not none {
-      @away_sitter == id
+    if @sitting.asked() is some(id) and @absences.mishap_of(id) is not none {
+      @sitting.fallback == id
     } else {
-      @away_sitter is none
+      @sitting.fallback is none
     }
   }
 
@@ -206,7 +204,7 @@ pub fn Game.play_second(edit self) {
 // Plays on to the next whistle. If play has already stopped, it does nothing.
 pub fn Game.finish_shift(edit self) {
   claim has_finished_shift(old self, self)
-  claim @asked_to_sit == old @asked_to_sit
+  claim @sitting.asked() == (old @sitting).asked()
   claim terminates
 
   while @phase is :playing(_) {
@@ -282,29 +280,17 @@ fn Game.change_lines(edit self) {
     @events.push(:mishap(absence.id, absence.mishap))
   }
 
-  is_sitter_away = @asked_to_sit is some(id) and @absences.mishap_of(id) is not none
-  @away_sitter = if is_sitter_away { @asked_to_sit } else { none }
   @unit = rivals.next_unit(@unit, edit @rng)
   @hunches = Hunches.draw(edit @rng)
-  @make_offers(@asked_to_sit)
+  @make_offers(@sitting.at_next_whistle(@team, @absences))
 }
 
-fn Game.make_offers(edit self, asked_to_sit: ChildId?) {
-  proved require @phase is not :over
+// The cards and who sits change together, so that a sitting child is never on one.
+fn Game.make_offers(edit self, sitting: Sitting) {
+  proved require @phase is not :over and sitting.is_settled(@team, @absences)
 
-  available = @absences.available()
-  @asked_to_sit = asked_to_sit
-  @sitting = if asked_to_sit is some(id) and offers.can_spare(id, @team, available) {
-    id
-  } else {
-    none
-  }
-
-  candidates = available.filter(id => id != @sitting)
-
-  // Only one child sits, so at least seven are left.
-  proof pigeonhole(available, id => id, candidates + [@sitting else 0])
-
+  candidates = sitting.candidates(@absences)
   is_leading = @goals_for > @goals_against
   @phase = :choosing(offers.make(@team, @friendships, candidates, is_leading, @hunches))
+  @sitting = sitting
 }

@@ -250,7 +250,7 @@ fn play_out_with_sitting(seed: Int, check: fn(Game, [Offer; 3], Game)) -> Game {
 
 test "a sitting child is on no card, and only rests" (seed: Int) {
   _ = play_out_with_sitting(seed, (before, three, after) => {
-    id = before.sitting else return
+    (:granted(id) | :away(id)) = before.sitting.request else return
     expect not three.any(offer => offer.line.has(id))
 
     var expected = copy before.team.children[id]
@@ -264,7 +264,7 @@ test "a child stays sitting, except when the first card needs them for having pl
   var needed = 0, sat_again = 0, sat_through_mishap = 0
   for seed in 0..40 {
     _ = play_out_with_sitting(seed, (before, three, after) => {
-      expect after.asked_to_sit == before.asked_to_sit
+      expect after.sitting.asked() == before.sitting.asked()
       available = before.absences.available()
       today = before.team.children.map(child => child.seconds_today)
       season = before.team.children.map(child => child.seconds_this_season)
@@ -272,18 +272,18 @@ test "a child stays sitting, except when the first card needs them for having pl
       for times in [today, season] {
         least = available.filter(id => available.all(other => times[id] <= times[other]))
         expect least.any(id => three[0].line.has(id))
-        if least.size == 1 and least[0] == before.asked_to_sit { is_needed = true }
+        if least.size == 1 and least[0] == before.sitting.asked() { is_needed = true }
       }
 
-      id = before.asked_to_sit else return
+      id = before.sitting.asked() else return
       if available.has(id) {
-        expect before.sitting == if is_needed { none } else { id }
-      } else if after.absences.available().has(id) and after.sitting == id {
+        expect before.sitting.child() == if is_needed { none } else { id }
+      } else if after.absences.available().has(id) and after.sitting.child() == id {
         sat_through_mishap += 1
       }
 
       if is_needed { needed += 1 }
-      if is_needed and after.sitting == id { sat_again += 1 }
+      if is_needed and after.sitting.child() == id { sat_again += 1 }
     })
   }
 
@@ -312,7 +312,7 @@ test "sitting changes only the cards, which depend on who sits and not on who wa
     roundabout.sit(id)
     expect roundabout.phase == direct.phase and roundabout.sitting == direct.sitting
 
-    roundabout.sit(before.asked_to_sit)
+    roundabout.sit(before.sitting.asked())
     expect roundabout.phase == before.phase and roundabout.sitting == before.sitting
     expect_same_play(roundabout, before)
   })
@@ -325,7 +325,7 @@ test "a child who's left sitting changes nothing about the next whistle but its 
   var game = new_game(seed)
   while game.phase is :choosing(_) {
     game.pick(0)
-    var with_sitter = Game { ..game, asked_to_sit: id }
+    var with_sitter = Game { ..game, sitting: Sitting { request: :refused(id) } }
     game.finish_shift()
     with_sitter.finish_shift()
     expect_same_play(with_sitter, game)
@@ -334,7 +334,7 @@ test "a child who's left sitting changes nothing about the next whistle but its 
 
 test "each game starts with nobody sitting" {
   last = play_out_with_sitting(1, (_, _, _) => {})
-  expect last.asked_to_sit is not none
+  expect last.sitting.asked() is not none
   next = last.next(:elks)
-  expect next.asked_to_sit is none and next.sitting is none
+  expect next.sitting.request is :nobody and next.sitting.fallback is none
 }

@@ -10,8 +10,7 @@ fn expect_same(a: Career, b: Career) {
   (x, y) = (a.season.game, b.season.game)
   expect x.team == y.team and x.friendships == y.friendships and x.absences == y.absences
   expect x.phase == y.phase and x.unit == y.unit and x.events == y.events
-  expect x.asked_to_sit == y.asked_to_sit and x.sitting == y.sitting
-  expect x.away_sitter == y.away_sitter
+  expect x.sitting == y.sitting
   expect a.season.report() == b.season.report()
 }
 
