@@ -16,9 +16,9 @@ pub const max_bytes = 16 << 10
 data Save { seed: Int, moves: List<Move>, earlier_best: Int? }
 Save is Bytes { is_saved = true }
 
-pub table Unreadable | reason: Str {
-  not_a_save         | "it isn't a saved career"
-  damaged            | "the save is damaged"
+pub table Flaw | reason: Str {
+  not_a_save   | "it isn't a saved career"
+  damaged      | "the save is damaged"
 }
 
 pub fn encode(career: Career) -> List<u8> {
@@ -30,14 +30,14 @@ pub fn encode(career: Career) -> List<u8> {
 
 // A career that was saved during a shift comes back where that shift ends.
 pub fn decode(contents: [u8]) -> Career {
-  if not contents.starts_with(heading) { fail Unreadable.not_a_save }
+  if not contents.starts_with(heading) { fail Flaw.not_a_save }
   end = contents.size - checksum_size
-  if end < heading.size or contents[end..] != checksum(contents[..end]) { fail Unreadable.damaged }
-  save = bytes.try_decode<Save>(contents[heading.size..end]) else fail Unreadable.damaged
+  if end < heading.size or contents[end..] != checksum(contents[..end]) { fail Flaw.damaged }
+  save = bytes.try_decode<Save>(contents[heading.size..end]) else fail Flaw.damaged
 
   var career = Career.new(save.seed, save.earlier_best)
   for move in save.moves {
-    if not career.replay(move) { fail Unreadable.damaged }
+    if not career.replay(move) { fail Flaw.damaged }
   }
 
   career

@@ -81,17 +81,17 @@ test "a save doesn't grow with changes of mind" {
 
 test "a save that's cut short, added to, or changed in any bit is refused" {
   saved = encode(after_shifts(8))
-  for size in 0..saved.size { expect decode(saved[..size]) fails Unreadable(_) }
-  expect decode(saved + [0]) fails Unreadable.damaged
+  for size in 0..saved.size { expect decode(saved[..size]) fails Flaw(_) }
+  expect decode(saved + [0]) fails Flaw.damaged
   for bit in 0..8 * saved.size {
     var changed = copy saved
     changed[bit / 8] ^= u8(1 << (bit % 8))
-    expect decode(changed) fails Unreadable(_)
+    expect decode(changed) fails Flaw(_)
   }
 }
 
 test "a shopping list isn't a save" {
-  expect decode(each("", "eggs\nmilk\nhockey tape\n")) fails Unreadable.not_a_save
+  expect decode(each("", "eggs\nmilk\nhockey tape\n")) fails Flaw.not_a_save
 }
 
 test "moves that can't be made are refused, even with the right checksum" {
@@ -102,7 +102,7 @@ test "moves that can't be made are refused, even with the right checksum" {
   moves: List<Move> =
     each([:go_on], List.filled(200, :pick(0)), over + [:go_on], over + [:pick(0)], over + [:sit(0)])
   contents = concat([heading, bytes.encode(Save { seed: 2, moves, earlier_best: none })])
-  expect decode(concat([contents, checksum(contents)])) fails Unreadable.damaged
+  expect decode(concat([contents, checksum(contents)])) fails Flaw.damaged
 }
 
 // The first release that saved wrote this, one shift into year 3.

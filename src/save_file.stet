@@ -19,18 +19,18 @@ const time_to_wait = 1s
 pub type Refusal =
   | in_use
   | other_seed(Int)
-  | unreadable(save.Unreadable)
+  | not_intact(save.Flaw)
   | broken_link
-  | cannot_read(FsError)
+  | file_error(FsError)
 
 pub Refusal is Shown {
   fn text(self) -> Text {
     match self {
       :in_use => "another copy of the game is using it"
       :other_seed(seed) => "its career has seed {seed}, which doesn't match --seed"
-      :unreadable(why) => why.reason
+      :not_intact(flaw) => flaw.reason
       :broken_link => "a link to it leads nowhere"
-      :cannot_read(reason) => "{reason}"
+      :file_error(reason) => "{reason}"
     }
   }
 }
@@ -58,52 +58,66 @@ pub fn SaveFile.resume(edit self, seed: Int?) -> Career? {
   // Only the disk's own word counts as there being no file. A failure to look never does.
   claim if succeeds and result is none { io.stat(old @path) returned none }
 
-  contents = try (@lock_and_read() catch io.Error(e) { fail refusal(e.reason) })
-  career = save.decode(contents) catch why { fail Refusal.unreadable(why) }
+  contents = {
+    if not @exists() { return none }
+    @take_and_read()
+  } catch io.Error(e) {
+    fail refusal(e.reason)
+  }
+
+  career = save.decode(contents) catch flaw { fail Refusal.not_intact(flaw) }
   if seed is some(wanted) and wanted != career.seed { fail Refusal.other_seed(career.seed) }
   @versions = [contents]
   career
 }
 
+// What an error from the disk means to the coach.
 fn refusal(reason: FsError) -> Refusal {
   match reason {
     :busy => :in_use
-    :too_large | :not_file => :unreadable(:not_a_save)
-    else => :cannot_read(reason)
+    :too_large | :not_file => :not_intact(:not_a_save)
+    else => :file_error(reason)
   }
 }
 
-fn SaveFile.lock_and_read(edit self) -> List<u8>? {
-  stat = io.stat(@path) else {
-    // The career may be on a disk that isn't there just now.
-    if is_broken_link(@path) or @own_folder is some(folder) and is_broken_link(folder) {
-      fail Refusal.broken_link
-    }
-
-    return none
+// Whether there's a file at the path. Anything else that's there is refused.
+fn SaveFile.exists(self) -> Bool {
+  if io.stat(@path) is some(stat) {
+    if stat.kind is not :file { fail Refusal.not_intact(:not_a_save) }
+    return true
   }
 
-  if stat.kind is not :file { fail io.error(@path, :not_file) }
-
-  // A save that's read-only can still be played on from, though it can't be kept from other copies.
-  var is_writable = true
-  file = @open_to_lock() catch io.Error { reason: :denied | :read_only, .. } {
-    is_writable = false
-    io.open(@path)
+  // The career may be on a disk that isn't there just now.
+  if is_broken_link(@path) or @own_folder is some(folder) and is_broken_link(folder) {
+    fail Refusal.broken_link
   }
 
-  // A copy that's running may have only just written this file, so it gets time to lock it.
-  _ = tasks.sleep(time_to_relock)
-  file.lock(0s, shared: not is_writable)
-  if not @is_at_path(file) { fail io.error(@path, :busy) }
-
-  contents = file.read_all(save.max_bytes)
-  if is_writable { @locked = file }
-  contents
+  false
 }
 
 fn is_broken_link(path: Path) -> Bool {
   file_details.metadata(path, follow: false)?.kind is some(:link) and io.stat(path) is none
+}
+
+// A save that's read-only can still be played on from, though it can't be kept from other copies.
+fn SaveFile.take_and_read(edit self) -> List<u8> {
+  file = @open_to_lock() catch io.Error { reason: :denied | :read_only, .. } {
+    return @read_under_lock(io.open(@path), shared: true)
+  }
+
+  contents = @read_under_lock(file, shared: false)
+  @locked = file
+  contents
+}
+
+fn SaveFile.read_under_lock(self, file: io.File, shared: Bool) -> List<u8> {
+  // A copy that's running may have only just written this file, so it gets time to lock it.
+  _ = tasks.sleep(time_to_relock)
+  file.lock(0s, shared: shared)
+
+  // That copy has replaced the file meanwhile.
+  if not @is_at_path(file) { fail Refusal.in_use }
+  file.read_all(save.max_bytes)
 }
 
 // If this fails, the last good save survives. It fails with :busy if another copy has the file, and

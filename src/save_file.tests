@@ -82,7 +82,7 @@ test "a save that's read-only is resumed unless another copy has it, and isn't r
 
 test "a folder, or a file that's far too large, isn't a save" {
   if each(true, false) { io.make_folders("career") } else { io.save("career", "x".repeat(100_000)) }
-  expect resume() fails Refusal.unreadable(:not_a_save)
+  expect resume() fails Refusal.not_intact(:not_a_save)
 }
 
 test "whatever fails, the file has the last good save or a later one, and saving picks up again" {
