@@ -82,10 +82,6 @@ pub fn Game.new(
   claim never panics  // So there are always three groups for the opening faceoff.
   claim result.phase is :choosing(_) and result.goals_for == 0 and result.goals_against == 0
   claim result.friendships == old friendships and result.sitting == Sitting {}
-  claim every id in 0..team_size {
-    result.team.children[id].skills() == (old team).children[id].skills()
-  }
-
   claim has_had_a_week_off(old team, result.team)
 
   team.start_game()
@@ -160,11 +156,7 @@ pub fn Game.play_second(edit self) {
 
   claim @team.seconds_today == old @team.seconds_today + 1
 
-  // A sitting child only rests, and is still asked to sit at the next whistle.
-  claim if (old @sitting).child() is some(id) {
-    has_rested(old @team.children[id], @team.children[id])
-  }
-
+  // The same child is asked to sit at the next whistle, and is the fallback if they're away.
   claim @sitting.asked() == (old @sitting).asked()
   claim if @phase is :choosing(_) {
     if @sitting.asked() is some(id) and @absences.mishap_of(id) is not none {

@@ -75,13 +75,7 @@ pub fn Season.next_rival(self) -> Rival? { Rival.all.get(@game_number()) }
 pub fn Season.start_next_game(edit self) {
   require @game.phase is :over
 
-  // The week between games teaches nobody anything, and loses nobody's time.
-  claim every id, now in @game.team.children {
-    now.skills() == (old @game).team.children[id].skills()
-      and now.seconds_this_season == (old @game).team.children[id].seconds_this_season
-  }
-
-  // Everyone comes back fresh, and still friends, to a game that hasn't begun.
+  // Everyone comes back fresh, no better or worse, and still friends, to a game that hasn't begun.
   claim has_had_a_week_off((old @game).team, @game.team)
   claim @game.friendships == (old @game).friendships
   claim @game.phase is :choosing(_) and @game.goals_for == 0 and @game.goals_against == 0

@@ -99,10 +99,6 @@ pub fn Team.take_break(edit self, seconds: Size) {
 }
 
 pub fn Team.start_game(edit self) {
-  claim every id in 0..team_size {
-    @children[id].tiredness == 0 and @children[id].skills() == (old @children[id]).skills()
-  }
-
   claim has_had_a_week_off(old self, self)
 
   for edit each in @children { each.start_game() }
