@@ -1,41 +1,77 @@
 # Everybody Gets a Shift
 
-A youth hockey game for the terminal. You coach eleven children at a prairie rink, and you've
-promised their parents equal time on the ice. At each whistle you send out one of three groups,
-without knowing how long they'll be out there. A career is three years, and each year's five games
-take about twenty minutes.
+This is a youth hockey game for the terminal, in which you try to win while giving every child a
+fair share. You coach eleven children at a prairie rink, and you've promised their parents equal
+time on the ice. At each whistle you send out one of three groups, without knowing how long they'll
+be out there. Children improve only through the minutes that you give them.
+
+A game is three periods of five minutes, and a tie stands. A season is five games, which take about
+twenty minutes to play, and a career is three seasons.
+
+## Building and playing
+You need the Stet toolchain, and a terminal of at least 80 by 24. Run these from this folder:
+
+    stet build
+    tmp/main --seed 1
+
+The game opens on its help. Press Enter, `1`, Space, `2` and Space, which plays two shifts and
+brings you here:
 
 ```
-╭ 1  Owed a turn ────────╮╭ 2  Go for a goal ───────╮╭ 3  Pals ────────────────╮
-│ Lucie ·····  0:00 ♥N   ││ Maya  ■····  0:21       ││ Maya  ■····  0:21 ♥Y    │
-│ Noah  ·····  0:00 ♥L   ││ Owen  ■····  0:21       ││ Lucie ·····  0:00       │
-│ Wren  ·····  0:00      ││ Kiran ■····  0:21       ││ Yuri  ·····  0:00 ♥M    │
-│ Ines  ·····  0:00 ♥P   ││ Dez   ■····  0:21       ││ Ines  ·····  0:00 ♥P    │
-│ Pip   ·····  0:00 ♥I   ││ Noah  ·····  0:00       ││ Pip   ·····  0:00 ♥I    │
-│ Att 34 +10  Def 37 -21 ││ Att 60 +36  Def 43 -15  ││ Att 36 +12  Def 44 -14  │
+ Year 1, Game 1 of 5          Gophers  1 - 0  Elks             1st period  2:31
+╭ Your bench: an even share is 1:07 ────────────╮╭ Elks coming out ────────────╮
+│  Child Att Def Tired Today Season Friends     ││ The beginners               │
+│  Maya   80  63 ■■■■·  2:29   2:29 Yuri        ││ Mostly staying upright.     │
+│  Owen   74  41 ■■■■·  2:29   2:29 Tess        ││ Attack  18 ■■■············· │
+│  Tess   51  78 ■■■■·  2:29   2:29 Owen        ││ Defence 22 ■■■■············ │
+│  Kiran  61  59 ■■■■·  2:29   2:29 Dez         │╰─────────────────────────────╯
+│  Dez    62  26 ·····  0:09   0:09 Kiran       │╭ Last shift: 0:09 ───────────╮
+│  Lucie  32  64 ■■■··  2:20   2:20 Ines        ││ GOAL! Tess, from Owen!      │
+│▸ Noah   42  42 ·····  0:00   0:00 Pip         ││                             │
+│▸ Wren   40  20 ·····  0:00   0:00             ││                             │
+│▸ Yuri   16  42 ·····  0:00   0:00 (cold toes) ││                             │
+│▸ Ines   20  20 ·····  0:00   0:00 Lucie       ││                             │
+│▸ Pip    10  10 ·····  0:00   0:00 Noah        ││                             │
+╰───────────────────────────────────────────────╯╰─────────────────────────────╯
+╭ 1  Owed a turn ────────╮╭ 2  Hold the lead ───────╮╭ 3  Pals ────────────────╮
+│ Dez   ·····  0:09      ││ Maya  ■■■■·  2:29       ││ Lucie ■■■··  2:20 ♥I    │
+│ Noah  ·····  0:00 ♥P   ││ Tess  ■■■■·  2:29       ││ Noah  ·····  0:00 ♥P    │
+│ Wren  ·····  0:00      ││ Kiran ■■■■·  2:29       ││ Wren  ·····  0:00       │
+│ Ines  ·····  0:00      ││ Lucie ■■■··  2:20       ││ Ines  ·····  0:00 ♥L    │
+│ Pip   ·····  0:00 ♥N   ││ Noah  ·····  0:00       ││ Pip   ·····  0:00 ♥N    │
+│ Att 37 +15  Def 26 +8  ││ Att 36 +14  Def 42 +24  ││ Att 32 +10  Def 33 +15  │
 ╰────────────────────────╯╰─────────────────────────╯╰─────────────────────────╯
+ 1 2 3 send a group out   a-z sit   ? help   q quit
 ```
 
-A card shows each child's tiredness, time today and friends in the group, and how the group measures
-up to the opponents coming out.
+Each card shows its children's tiredness, their time today and their friends in the group. Its last
+row has the group's attack and defence, and how each measures up to the opponents coming out. On the
+bench, `▸` marks whoever has played least this season. Yuri is away for now with a mishap.
 
-## Playing
-Build it with `stet build`, and run it in a terminal of at least 80 by 24:
+| Key | What it does |
+|-|-|
+| `1`, `2` or `3` | It sends that group out. |
+| Space | It skips to the whistle, or turns the help's page. |
+| A child's initial | At a whistle, it sits that child down or brings them back. |
+| Enter | It closes the help, or moves on after a game. |
+| `n` | On a season's summary or the career page, it starts a new career. |
+| `?` | It shows the help. |
+| `q` | It quits. |
 
-    tmp/main                       # resumes your career, or starts one
-    tmp/main --save FILE           # the same, in a file of your choice
-    tmp/main --seed 5              # the same career each time, given the same picks, and not saved
-    tmp/main --seed 5 --save FILE  # starts that career in FILE, or resumes it
+The same seed and the same moves always give the same career, but `--seed` alone saves nothing. To
+keep a career, start the game in one of these ways:
 
-`1`, `2` or `3` sends a group out, Space skips to the whistle, Enter moves on, `?` shows the help
-and `q` quits. Space turns the help's page. At a whistle, a child's initial sits them down.
+    tmp/main                       # This resumes your career, or starts one.
+    tmp/main --save FILE           # This does the same in a file of your choice.
+    tmp/main --seed 5 --save FILE  # This starts that seed's career in FILE, or resumes it.
 
-A season is worth 100 points:
-- **50 for winning:** 10 for a win, and 5 for a tie.
-- **25 for fair games:** 5 a game, less 1 for each minute, or part of one, that each child is short
-  of 5:30. So 5:29 to 4:30 costs 1, and 4:29 to 3:30 costs 2. An even share is 6:49.
-- **25 for an even season,** less 1 for each full 40 seconds between the children who have played
-  most and least.
+## Scoring
+A season is worth 100 points. No game, and no season, scores below 0 for fairness.
+- **Winning is worth 50.** A win earns 10, and a tie earns 5.
+- **Fair games are worth 25.** A game earns 5, less 1 for each minute, or part of one, that each
+  child is short of 5:30. So 5:29 to 4:30 costs 1, and 4:29 to 3:30 costs 2. An even share is 6:49.
+- **An even season is worth 25.** It loses 1 for each full 40 seconds between the children who have
+  played most and least.
 
 If any child plays less than 2:45 in a game, the promise is broken for the season, and later games
 don't mend it. That takes no further points, but no total will then earn you praise.
@@ -70,8 +106,8 @@ A career is three seasons, worth 300 points. The minutes you give now make the t
   for attack and defence each year.
 
 After year 3, the career page shows each year, the total, how many children quit, the seed and your
-best finished total. `n` there or on a summary starts a new career with a random seed, and keeps the
-best total. It asks first if this career is unfinished.
+best finished total. Pressing `n` there or on a summary starts a new career with a random seed, and
+keeps the best total. It asks first if this career is unfinished.
 
 ## Saving
 The save is `~/.local/share/everybody-gets-a-shift/career`, unless `--save` names another file. The
@@ -84,6 +120,9 @@ bottom row says "Not saved" until a save succeeds. `q` then tries the save again
 it asks first whenever you've picked since the last good save, even if that career is finished or
 `n` has replaced it. With `--seed` alone, `q` asks only when an unfinished career has picks.
 
+The game looks at the save only when it saves, so `q` doesn't check one that last succeeded. If
+something removes the file after your last move, there's no warning and no question.
+
 A file is refused if it can't be read, if its folder can't be entered, if it's a link that leads
 nowhere, if it isn't an intact save, if another copy of the game is using it, or if its seed isn't
 the one that `--seed` gives. The game then prints why, exits with 1, and leaves the file as it was.
@@ -95,102 +134,112 @@ place. The game saves through the link. Its whole folder can be a link too.
     mv ~/.local/share/everybody-gets-a-shift/career ~/Sync/career
     ln -s ~/Sync/career ~/.local/share/everybody-gets-a-shift/career
 
-## What's proved
-- The skaters' recorded seconds total five times the seconds played, today and over the season.
-- At least eight children are always available, which means that they aren't away with a mishap.
-- At every whistle, the first group includes an available child with the least ice time this season,
-  and one with the least today. That holds whoever is asked to sit.
-- Making three groups never fails, even with a child sitting. The groups differ, and each is five
-  different children who can go on.
-- A sitting child is in no group, gets no ice time, and gets no more tired.
-- The child who's asked to sit does, unless every other available child has played more, today or
-  this season. Nobody else sits. The request lasts from whistle to whistle, and each game starts
-  with none.
-- At the whistle where you sit a child, only who sits and the groups change: not the clock, the
-  score, the opponents, the mishaps or the luck. Trying another child first makes no difference.
-  That leaving a child sitting doesn't change the luck at later whistles is only tested.
-- If the child who's asked to sit is away as the whistle blows, bringing back a child who took their
-  place asks the first to sit again, however many were tried.
-- The second group is "Hold the lead" when your team is ahead, and "Go for a goal" otherwise. That
-  its children suit the job is only tested.
-- The third group has a pair of friends in it whenever two friends are available and neither is
-  sitting. That there's always such a pair when nobody sits is only tested.
-- Until the whistle, each second goes to the five who were picked, and to nobody else. That holds
-  for skipping to the whistle too, which can't run forever or leave play going.
-- Play stops at the end of every period, and nothing else ends a shift in under 8 seconds.
-- Resting never makes a child more tired: on the bench, at an intermission or between games.
-- A child's skills change only with time on the ice, and more time never lowers them.
-- Tiredness never raises a child's skills, and leaves at least half of them, rounded down. That a
-  tired child then plays at those lower skills is only tested.
-- Each new game starts at 0-0, with everyone fresh, and with the season's ice time and the
-  friendships as the last game left them.
-- A game's fairness is 5, less 1 for each minute, or part of one, that each child is short of 5:30,
-  and never below 0.
-- The promise is broken exactly when a child played less than 2:45 in a game. The child who's named
-  for it had the shortest game. A tie goes to the earliest game, and then to the child listed first.
-- After a broken promise, the verdict never says that it was kept, and is never Coach of the Year.
-  In any other season, it says so exactly when you have 40 or more of the 50 points for fairness.
-- The verdict calls a season a winning one exactly when it has more wins than losses. A winning
-  season that kept the promise is Coach of the Year exactly when it has 90 points or more.
-- A returning child starts a year with exactly the skills that they ended the last one with.
-- A child who played less than 2:45 in a game is nowhere on the next year's team, and nor is one
-  who's due to move up. Every other child is back, in the same row. No two teammates share a name.
-- A child who leaves counts as moving up if they're due to, and otherwise as quitting.
-- Each later year starts with no games played, no ice time for the season, and nobody tired.
-- Finishing a career raises your best total if it beats it, and never lowers it. An unfinished
-  career leaves it alone. Deciding when a career is finished, and carrying the best into the next
-  one, are only tested.
-- On starting with a save, a new career opens only if the disk says that there's no such file, and
-  never because looking or reading failed. Telling a broken link from no file is only tested.
-- Once a save has failed, only another attempt can clear that, or forget that you've picked since
-  the last good one. Showing "Not saved", and what `q` then does, are only tested.
+### Known limits
+Stet's runtime prints a line of its own in two cases.
+- If a link leads into a folder that can't be entered, a line about its limits comes before the
+  game's refusal.
+- If a save was denied, a line says so on exit, even if a later save succeeded.
 
-### Where the proofs stop
-- They're about the game's own records. They say nothing of what's drawn, or of which key does what.
-- Those about points, the promise, the verdict and who leaves start from the season's list of
-  results. That the list has every game, with the right times and goals, is only tested. So are
-  adding up a season's or a career's points, and the words for each verdict.
-- Those about a new game or year cover making it from the last. That a career then goes on with that
-  game or year, when you press Enter, is only tested.
-- They trust the record of who's away with a mishap. Keeping that record is only tested.
-- Setting up a game's first whistle, changing lines and sitting a child are proved never to stop
-  with an error. For the rest, such as moving the puck and drawing, that's only tested, and the
-  proofs are about the steps that finish.
-- That picking and sitting come at a whistle, a second is played during a shift, and the next game
-  or year starts after the last has ended, is checked on every call.
+## What's proved, and what's only tested
+A rule that's proved holds for every seed and every move, and `stet prove --thorough` checks that.
+One that's tested has held in the cases that `stet test --thorough --scripts` tries. The proofs are
+about the game's own records, so **what's drawn, and which key does what, are only tested.**
 
-## What's only tested
-- That the screen shows the right figures. Tests play seasons from every year with a stopwatch of
-  their own, and read back the scoreboard, the bench, the opponents, the cards, the lobby, the
-  summary and the career page. Others read back the rink, and the page of who leaves.
-- That quitting and resuming never changes a career. Tests compare resumed careers with ones that
-  were never quit, and one runs the program through three years, quitting at every whistle and page.
-- That "(sitting)" is shown for the child who sits, and that changing your mind back returns the
-  earlier cards.
-- That a career with nobody sat down plays as it did before children could sit. The figures from
-  chosen seeds, and two saves from then, are the evidence.
-- Refusing a file, and keeping the last good save through a full or failing disk, a kill, a power
-  cut and a second copy.
-- Resuming and saving through links.
-- That "Not saved" is shown exactly while your career isn't on the disk, and that `q` saves or asks.
-  Tests press keys at random while a disk fills and empties, and with no home folder.
-- The newcomers' skills and initials, that their names are new to the career, and which friendships
-  last into the next year.
-- That each key does what it says, and that a shift ends the same way whether it's watched or
-  skipped.
-- How fast children tire, recover and learn, and that an intermission is worth 40 seconds of rest.
-- The play on the ice and what stops it, the rivals, mishaps, and who becomes friends.
-- The points for winning and for an even season, and how the parents feel.
-- That the choices matter. Over forty seasons, a coach who weighs the matchup, the score and the
-  time owed beats one who picks at random, always the strongest, or always the first group.
+### The three rules in SPEC.md
+1. **Proved:** The skaters' recorded seconds total five times the seconds played, today and over the
+   season.
+2. **Proved:** At every whistle, the first group includes an available child with the least ice time
+   this season, and one with the least today, whoever is asked to sit.
+3. **Proved:** Resting never makes a child more tired, whether it's on the bench, at an intermission
+   or between games.
 
-A few tests in view.tests, changes_view.tests, saving.tests, main.tests and test/run.stet pin the
-figures from chosen seeds, and retuning the game means updating those. No rule in NOTES.md relies on
-them. But a save holds only a seed and the coach's moves, so retuning also changes the careers that
-are already saved. save.tests and saving.tests keep old saves to catch that.
+### The three groups
+- **Proved:** At least eight children are available, which means not recorded as away with a mishap.
+  There are always three different groups, each of five different children who can go on.
+- **Proved:** The second group is "Hold the lead" when your team is ahead, and "Go for a goal"
+  otherwise. The third has a pair of friends whenever two are available and neither is sitting.
+- *Tested:* The record of who's away is kept rightly, the second group's children suit its job, and
+  there's always a pair of friends for the third when nobody sits.
 
-## The files in src/
-| File | What it's for |
+### A shift
+- **Proved:** Until the whistle, each second goes to the five who were picked, and to nobody else.
+  Skipping to the whistle keeps to that, and can't run forever or leave play going.
+- **Proved:** Play stops at the end of every period, and nothing else ends a shift in under 8
+  seconds.
+- *Tested:* A shift ends the same way whether it's watched or skipped. The puck, the whistles, the
+  rivals and new friendships follow the rules in NOTES.md.
+
+### Tiredness and learning
+- **Proved:** A child's skills change only with time on the ice, and more time never lowers them.
+- **Proved:** Tiredness never raises a child's skills, and leaves at least half, rounded down.
+- *Tested:* A tired child plays at those lower skills. Children tire, recover and learn at the rates
+  in NOTES.md.
+
+### Sitting
+- **Proved:** A sitting child is in no group, gets no ice time, and gets no more tired.
+- **Proved:** An available child who's asked to sit does so exactly when they aren't alone in having
+  played least. Nobody else sits. The request lasts from whistle to whistle, and no game starts
+  with one.
+- **Proved:** At the whistle where you sit a child, only who sits and the groups change. Trying
+  another child first makes no difference.
+- **Proved:** If the child who's asked to sit is away as the whistle blows, bringing back one who
+  took their place asks the first again, however many were tried.
+- *Tested:* Changing your mind back returns the earlier cards, and leaving a child sitting doesn't
+  change the luck at later whistles.
+
+### Points and the verdict
+- **Proved:** From a game's recorded times, its fairness is worked out as "Scoring" says.
+- **Proved:** The promise is broken exactly when a recorded game has a child under 2:45. The child
+  who's named had the shortest game. A tie goes to the earliest game, and then to the first child on
+  the bench.
+- **Proved:** The verdict counts the promise as kept exactly when it's unbroken and fairness is 40
+  or more, and the season as a winning one exactly when it has more wins than losses. A season
+  that's both is Coach of the Year exactly when it has 90 points or more, and no other is.
+- *Tested:* Every game is recorded, with the right times and goals. The points for winning and for
+  an even season are right, and so are the totals, the verdict's words and the parents' moods.
+- *Tested:* The choices matter. Over forty seasons, a coach who weighs the matchup, the score and
+  the time owed beats one who picks at random, always the strongest, or always the first group.
+
+### From game to game, and year to year
+- **Proved:** Each new game is made at 0-0, with everyone fresh, and with the season's ice time and
+  the friendships as the last game left them.
+- **Proved:** A child who's due to move up does. Any other with a recorded game under 2:45 quits.
+  Neither is on the next year's team, and no two teammates share a name.
+- **Proved:** Every other child is back in the same row, with exactly the skills that they ended
+  with. The new year has no games played, no ice time, and nobody tired.
+- **Proved:** A finished career raises your best total if it beats it, and never lowers it. An
+  unfinished one leaves it alone.
+- *Tested:* Enter goes on to that new game or year. The newcomers have the right skills and names,
+  the right friendships last, a career counts as finished at the right page, and `n` keeps the best.
+
+### Saves
+- **Proved:** On starting with a save, a new career opens only if the disk says that there's no such
+  file, and never because looking or reading failed.
+- **Proved:** Once a save has failed, only another attempt can clear that, or forget that you've
+  picked since the last good one.
+- *Tested:* Quitting and resuming never changes a career, and saves from earlier releases resume to
+  the same game.
+- *Tested:* The right files are refused, links are followed, and a broken link isn't taken for no
+  file. The last good save survives a full or failing disk, a kill, a power cut and a second copy.
+- *Tested:* "Not saved" is shown for as long as saving fails, and `q` saves or asks as it should.
+
+### Stopping with an error
+- **Proved:** Setting up a game's first whistle, changing lines and sitting a child at a whistle
+  never stop with an error.
+- *Tested:* Nothing else does, such as moving the puck or drawing. The proofs above are about the
+  steps that finish.
+- *Checked on every call:* Picking and sitting come at a whistle, a second is played during a shift,
+  and the next game or year starts after the last has ended.
+
+## Changing the game
+SPEC.md is the owner's brief, and NOTES.md has the rules that must always hold and the small ones
+that aren't here.
+
+Many tests pin the figures from chosen seeds, so retuning the game means updating those. A save
+holds only a seed and the coach's moves, so retuning also changes the careers that are already
+saved. The old saves in src/golden are there to catch that.
+
+| File in src/ | What it's for |
 |-|-|
 | child, roster, team | Tiredness and growth, the children's names, and the record of ice time |
 | friends, mishaps | Who is friends with whom, and who can't go on |
@@ -203,5 +252,10 @@ are already saved. save.tests and saving.tests keep old saves to catch that.
 | app, view, main | The interface's state, its keys, and the terminal |
 | look, the `_view` files | Shared styles, and each part of the screen |
 | commentary, parents | The play-by-play, and what's said in the lobby |
-| coaches.tests | Coaches with fixed habits, for tests that play whole seasons |
-| screens.tests, stopwatch.tests | Reading the screen back, and a separate count of the ice time |
+| points.tests, quitting.tests | The points for chosen seeds, and `q` with `--seed` alone |
+| coaches.tests | Playing on without a screen, for other tests |
+| screens.tests | Pressing keys and reading the screen back, for other tests |
+| stopwatch.tests | A separate count of the ice time, which the screens are held against |
+
+Other tests sit beside the module that they check. saving.tests runs the whole program on a
+simulated machine, and test/run.stet runs the built one on a real terminal.

@@ -4,6 +4,14 @@ import ./coaches { Coach }
 import ./roster { Year }
 import ./screens { Coaching, at_bench, at_help, text_of }
 
+const readme: [u8] = embed "../README.md"
+
+test "the example in README.md runs as shown" {
+  var coaching = at_help(1)
+  rows = coaching.press("\r1 2 ").rows.map(row => Text(row.text().trim_end()))
+  expect readme.contains("```\n{rows.join("\n")}\n```")
+}
+
 test "a whistle shows the children, the opponents and three groups" {
   var coaching = at_bench(1)
   screen = coaching.press("1 2 ")
